@@ -1,0 +1,53 @@
+fn error_in(source: Str) -> Text {
+  _ = parse(source) catch scan.ParseError(error) { return error.message }
+  "no error"
+}
+
+test "elements keep their attributes, children and lines" {
+  root = parse("<!-- hi -->\r\n<a x='1\n2' y = \"it's\">t<![CDATA[<]]><!--c-->\n<b/></a>").root
+  expect root.line == 2 and root.get("x") == "1 2" and root.get("y") == "it's"
+  expect root.children[..3] == [:text("t"), :cdata("<"), :markup("<!--c-->")]
+  expect root.children[4] is :element(inner) and inner.name == "b" and inner.line == 4
+}
+
+test "entities are expanded" {
+  root = parse(
+    `<!DOCTYPE a PUBLIC "x>" "y" [ <!ENTITY st0 "fill:red;"> ]><a s="&st0;">&lt;&#233;&#x41;</a>`
+  ).root
+  expect root.get("s") == "fill:red;" and root.own_text() == "<éA"
+}
+
+test "a namespace holds inside the element that declares it" {
+  root = parse(`<a xmlns="one"><b p:x="" xmlns="two" xmlns:p="three"/><c/></a>`).root
+  var namespaces = List<Text>()
+  root.walk(element => namespaces.push(element.namespace))
+  expect namespaces == ["one", "two", "one"]
+  expect root.children[0] is :element(b) and b.attributes[0].namespace == "three"
+}
+
+test "malformed XML is refused" {
+  expect error_in("") == "expected an element"
+  expect error_in("<a>") == "<a> on line 1 is never closed"
+  expect error_in("<a></b>") == "expected the end of <a> on line 1"
+  expect error_in("<a/><a/>") == "expected the end of the file"
+  expect error_in("<a x='1' x='2'/>") == "the attribute x is repeated"
+  expect error_in("<a x='1/>") == "expected a closing quote"
+  expect error_in("<a><!-- </a>") == "expected -->"
+  expect error_in("<a>&nbsp;</a>") == "unknown entity &nbsp;"
+  expect error_in("<a>&#0;</a>") == "unknown entity &#0;"
+  expect error_in("<p:a/>") == "the prefix of p:a isn't declared"
+  expect parse("<a>".repeat(4097)) fails TooDeep {}
+}
+
+test "a DOCTYPE can't bring in files, elements or attributes" {
+  expect error_in(`<!DOCTYPE a [<!ENTITY x SYSTEM "secret">]><a/>`) == "expected a value in quotes"
+  expect error_in(`<!DOCTYPE a [<!ENTITY x "<b/>">]><a/>`) == "expected a closing quote"
+  expect error_in(`<!DOCTYPE a [<!ATTLIST a x CDATA "1">]><a/>`)
+    == "only entities are supported in a DOCTYPE"
+}
+
+test "entities can't multiply one another without end" {
+  var source = `<!DOCTYPE a [<!ENTITY e0 "ha">`
+  for level in 0..60 { source.add("<!ENTITY e{level + 1} '&e{level};&e{level};'>") }
+  expect error_in("{source}]><a/>") == "an entity is longer than the whole file"
+}
