@@ -1,0 +1,83 @@
+// The kinds of SVG element, and reading and writing an SVG file.
+import scan
+import ./xml/dom { Attribute, Document, Element }
+import ./xml/encoding
+import ./xml/reader { Binding }
+import ./xml/writer
+
+pub const namespace = "http://www.w3.org/2000/svg"
+pub const xlink_namespace = "http://www.w3.org/1999/xlink"
+
+pub data InvalidDrawing { message: Text }
+
+pub type Kind =
+  | group
+  | shape
+  | text
+  | text_part
+  | image
+  | use
+  | symbol
+  | defs
+  | gradient
+  | definition  // It's drawn only where it's referred to, but inherits styles where it stands.
+  | label       // It describes its parent.
+  | metadata    // It's never drawn.
+  | animation
+  | unknown
+
+pub fn kind_of(element: Element) -> Kind {
+  if element.namespace != namespace { return :metadata }
+  match dom.local_name(element.name) {
+    "g" => :group
+    "path" | "rect" | "circle" | "ellipse" | "line" | "polyline" | "polygon" => :shape
+    "text" => :text
+    "tspan" | "textPath" => :text_part
+    "image" => :image
+    "use" => :use
+    "symbol" => :symbol
+    "defs" => :defs
+    "linearGradient" | "radialGradient" => :gradient
+    "clipPath" | "mask" | "pattern" | "marker" | "filter" => :definition
+    "title" | "desc" => :label
+    "metadata" | "style" => :metadata
+    "animate" | "animateColor" | "animateMotion" | "animateTransform" | "set" | "discard" =>
+      :animation
+    else => :unknown
+  }
+}
+
+pub fn is_link(attribute: Attribute) -> Bool {
+  attribute.name == "href"
+    or (attribute.namespace == xlink_namespace and dom.local_name(attribute.name) == "href")
+}
+
+pub fn parse(bytes: [u8]) -> Document {
+  // A drawing that was cut out of a web page often declares neither.
+  presumed = [
+    Binding { prefix: "", namespace },
+    Binding { prefix: "xlink", namespace: xlink_namespace },
+  ]
+  document = reader.parse(encoding.decode(bytes), presumed) catch e {
+    message: Text = match e {
+      scan.ParseError(error) => "line {error.line}, column {error.column}: {error.message}"
+      encoding.UnreadableText(_) => "the file isn't text in UTF-8, UTF-16 or Latin-1"
+      TooDeep(_) => "elements are nested more than {dom.max_nesting} deep"
+    }
+
+    fail InvalidDrawing { message }
+  }
+
+  if document.root.namespace != namespace or dom.local_name(document.root.name) != "svg" {
+    fail InvalidDrawing { message: "the root element isn't SVG's <svg>" }
+  }
+
+  document
+}
+
+pub fn write(document: Document) -> Text { writer.write(document, may_indent) }
+
+fn may_indent(element: Element) -> Bool {
+  kind_of(element) is :group | :symbol | :defs | :gradient | :definition
+    or dom.local_name(element.name) == "svg"
+}
