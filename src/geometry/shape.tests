@@ -1,0 +1,41 @@
+import /src/xml/reader
+import /src/xml/writer
+
+fn moved(source: Str, transform: Str) -> Text? {
+  var document = reader.parse(source)
+  shape = try (try parse(document.root)).transformed(try matrix.parse(transform))
+  shape.write(edit document.root)
+  writer.write(document, _ => false).trim()
+}
+
+test "a shape stays the same kind of shape where it can" {
+  expect moved(`<rect x="1" width="4" height="2px"/>`, "scale(-2 1)")
+    == `<rect x="-10" y="0" width="8" height="2"/>`
+  expect moved(`<rect width="8" height="2" rx="3"/>`, "rotate(90)")
+    == `<rect x="-2" y="0" width="2" height="8" rx="1" ry="3"/>`
+  expect moved(`<circle r="1"/>`, "matrix(3 4 -4 3 1 2)") == `<circle cx="1" cy="2" r="5"/>`
+  expect moved(`<circle r="1"/>`, "scale(2 3)") == `<ellipse cx="0" cy="0" rx="2" ry="3"/>`
+  expect moved(`<line x2="1" y2="1"/>`, "skewX(45)") == `<line x1="0" y1="0" x2="2" y2="1"/>`
+  expect moved(`<polygon points="0,0 1,0 1,1"/>`, "scale(2)") == `<polygon points="0 0 2 0 2 2"/>`
+}
+
+test "otherwise it becomes a path" {
+  expect moved(`<rect width="2" height="1"/>`, "skewX(45)") == `<path d="M0 0 L2 0 L3 1 L1 1 Z"/>`
+  arc = "A10 5 53.1301023542 0 1"
+  expect moved(`<ellipse rx="2" ry="1"/>`, "matrix(3 4 -4 3 0 0)")
+    == "<path d=\"M6 8 {arc} -4 3 {arc} -6 -8 {arc} 4 -3 {arc} 6 8 Z\"/>"
+}
+
+test "a shape that's empty, malformed or in other units isn't read" {
+  source = each(
+    `<rect width="0" height="1"/>`,
+    `<rect width="100%" height="1"/>`,
+    `<rect width="1" height="1" rx="-1"/>`,
+    `<circle r="1mm"/>`,
+    `<ellipse rx="1"/>`,
+    `<polyline points="1 2 3"/>`,
+    `<path/>`,
+  )
+
+  expect moved(source, "scale(2)") is none
+}
