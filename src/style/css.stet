@@ -1,0 +1,90 @@
+// The CSS that exporters write: style attributes, and stylesheets whose rules each name a class.
+// Any other selector could match differently once the groups have gone.
+import html/css_syntax
+
+pub data Declaration { name: Text, value: Text }
+
+// Returns none for `!important`, an escape, a nested rule or a mistake.
+pub fn parse_declarations(source: Str) -> List<Declaration>? {
+  text = css_syntax.strip_comments(source)
+  if text.find_in(ascii_set(`!\{}`)) is not none { return none }
+  var declarations = List<Declaration>()
+  for part in css_syntax.split_outside(text, ";") {
+    if part.is_empty() { continue }
+    (name, value) = part.cut(':')
+    declarations.push(Declaration { name: name.trim().lower_ascii(), value: (try value).trim() })
+  }
+
+  declarations
+}
+
+pub fn format(declarations: [Declaration]) -> Text {
+  declarations.map(each => "{each.name}:{each.value}").join(";")
+}
+
+pub type Stylesheet { rules: List<List<Declaration>>, rules_by_class: Map<Text, List<Int>> }
+
+pub fn Stylesheet.new() -> Stylesheet { Stylesheet { rules: [], rules_by_class: Map() } }
+
+// Adds the rules of a <style> element, and returns whether they were all understood.
+pub fn Stylesheet.add(edit self, source: Str) -> Bool {
+  text = css_syntax.strip_comments(source)
+  for rule in text.split('}') {
+    if rule.is_blank() { continue }
+    (selectors, some(body)) = rule.cut('{') else return false
+    if selectors.trim() == "@font-face" { continue }
+    declarations = parse_declarations(body) else return false
+    @rules.push(declarations)
+    for selector in selectors.split(',') {
+      class = selector.trim().strip_prefix(".") else return false
+      if not is_identifier(class) { return false }
+      @rules_by_class.get_or_insert(class, []).push(@rules.size - 1)
+    }
+  }
+
+  true
+}
+
+// What the rules say about an element with this class attribute. Later declarations win.
+pub fn Stylesheet.declarations_for(self, classes: Str) -> List<Declaration> {
+  var matching = List<Int>()
+  for class in classes.words() {
+    if @rules_by_class.get(class) is some(indexes) { matching.extend(indexes) }
+  }
+
+  matching.sorted().flat_map(index => @rules[index])
+}
+
+pub fn is_identifier(text: Str) -> Bool {
+  text.trim_prefix("-").get(0) is some(first)
+    and not first.is_digit()
+    and text.bytes.all(c => css_syntax.is_ident_byte(c))
+}
+
+test "declarations are split outside strings and brackets" {
+  expect format(try parse_declarations("FILL : url(#a;b) ;; /* x */ font-family:'c;d';"))
+    == "fill:url(#a;b);font-family:'c;d'"
+  expect parse_declarations(each("fill", "fill:red !important", `f\ill:red`)) is none
+}
+
+test "rules apply in the order of the stylesheet, and not of the classes" {
+  var sheet = Stylesheet()
+  expect sheet.add(`.a,.c{fill:red} @font-face{src:url(x)} .b{fill:blue} .d{fill:tan}`)
+  expect format(sheet.declarations_for("b a")) == "fill:red;fill:blue"
+}
+
+test "other selectors aren't understood" {
+  var sheet = Stylesheet()
+  selector = each(
+    "g",
+    "#a",
+    ".a .b",
+    ".a>.b",
+    ".a:hover",
+    ".a.b",
+    ".1",
+    "@import 'x'; .a",
+    `@media print{.a`,
+  )
+  expect not sheet.add(selector + `{fill:red}`)
+}

@@ -1,0 +1,150 @@
+// What each style property means for untangling.
+import colors
+import /src/geometry/numbers
+import ./css
+
+// Something that's done to an element as a whole, so that it can't be shared among its children.
+pub table Effect | noun: Str          | uses_coordinates: Bool {
+  opacity        | "opacity"          | false
+  clipping       | "clipping"         | true
+  mask           | "a mask"           | true
+  filter         | "a filter"         | true
+  blending       | "its own blending" | false
+  hidden         | "display: none"    | false
+  vector_effect  | "a vector effect"  | true
+}
+
+pub type Meaning =
+  | inherited  // It can be pushed from a group to its children.
+  | effect(Effect)
+  | neutral  // It does nothing to a group or a shape.
+  | own      // It has to stay on its element, but doesn't get in the way of anything else.
+  | unsupported
+
+pub fn meaning(name: Str, value: Str) -> Meaning {
+  // A renderer passes over an invalid value and inherits the parent's, and a relative one would be
+  // applied twice. So only values that are known to be valid and absolute are supported.
+  if is_valid_inherited(name, value) is some(is_valid) {
+    return if is_valid or value == "inherit" { :inherited } else { :unsupported }
+  }
+
+  // These would come from another parent once the group had gone.
+  if value.lower_ascii() == "inherit" { return :unsupported }
+
+  match (name, value) {
+    ("opacity", _) => if numbers.parse(value) == 1.0 { :neutral } else { :effect(:opacity) }
+    ("clip-path" | "mask" | "filter" | "vector-effect", "none") => :neutral
+    ("clip-path", _) => :effect(:clipping)
+    ("mask", _) => :effect(:mask)
+    ("filter", _) => :effect(:filter)
+    ("vector-effect", _) => :effect(:vector_effect)
+    ("mix-blend-mode", "normal") | ("isolation", "auto") | ("enable-background", "accumulate") =>
+      :neutral
+    ("mix-blend-mode" | "isolation" | "enable-background", _) => :effect(:blending)
+    ("display", "none") => :effect(:hidden)
+    ("display", "inline" | "block") | ("overflow", _) => :neutral
+    else => if is_own(name) { :own } else { :unsupported }
+  }
+}
+
+// Returns none if the property isn't one that's pushed to children.
+fn is_valid_inherited(name: Str, value: Str) -> Bool? {
+  match name {
+    "fill" | "stroke" => is_paint(value)
+    "color" => colors.parse(value) is not none
+    "fill-opacity" | "stroke-opacity" => numbers.parse(value) is not none
+    "fill-rule" | "clip-rule" => value is "nonzero" | "evenodd"
+    "stroke-width" => is_size(value)
+    "stroke-dashoffset" => absolute_length(value) is not none
+    "stroke-dasharray" => value == "none"
+      or value.split(',').all(part => not part.is_blank() and part.words().all(is_size))
+    "stroke-miterlimit" => numbers.parse(value) is some(limit) and limit >= 1.0
+    "stroke-linecap" => value is "butt" | "round" | "square"
+    "stroke-linejoin" => value is "miter" | "round" | "bevel"
+    "marker-start" | "marker-mid" | "marker-end" => value == "none" or after_url(value) == ""
+    "paint-order" => value == "normal" or is_paint_order(value.words().list())
+    "visibility" => value is "visible" | "hidden" | "collapse"
+    "shape-rendering" => value is "auto" | "optimizeSpeed" | "crispEdges" | "geometricPrecision"
+    "text-rendering" =>
+      value is "auto" | "optimizeSpeed" | "optimizeLegibility" | "geometricPrecision"
+    "image-rendering" | "color-rendering" => value is "auto" | "optimizeSpeed" | "optimizeQuality"
+    "color-interpolation" | "color-interpolation-filters" => value is "auto" | "sRGB" | "linearRGB"
+    "font-family" => value.split(',').all(family => is_font_family(family.trim()))
+    "font-size" => value is "small" | "medium" | "large" or is_size(value)
+    "font-style" => value is "normal" | "italic" | "oblique"
+    "font-weight" => value is "normal" | "bold" or value.to_int() is some(1..=1000)
+    "letter-spacing" | "word-spacing" => value == "normal" or absolute_length(value) is not none
+    "text-anchor" => value is "start" | "middle" | "end"
+    else => none
+  }
+}
+
+fn is_own(name: Str) -> Bool {
+  families = ["font-", "text-", "shape-", "solid-", "stop-", "flood-", "-inkscape-"]
+  families.any(prefix => name.starts_with(prefix))
+    or name is "line-height" | "writing-mode" | "direction" | "white-space" | "inline-size"
+    or name is "block-progression" | "baseline-shift" | "dominant-baseline" | "alignment-baseline"
+    or name is "pointer-events" | "cursor"
+}
+
+// Whether an inherited property matters only to text.
+pub fn is_for_text(name: Str) -> Bool {
+  name.starts_with("font-") or name.starts_with("text-") or name.ends_with("-spacing")
+}
+
+// Whether an inherited property matters to a gradient.
+pub fn is_for_gradients(name: Str) -> Bool { name is "color" | "color-interpolation" }
+
+fn is_paint(value: Str) -> Bool {
+  if after_url(value) is some(fallback) {
+    fallback.is_empty() or is_plain_paint(fallback)
+  } else {
+    is_plain_paint(value)
+  }
+}
+
+fn is_plain_paint(value: Str) -> Bool {
+  value == "none" or value.lower_ascii() == "currentcolor" or colors.parse(value) is not none
+}
+
+fn after_url(value: Str) -> Str? { (try value.strip_prefix("url(")).cut(')').1?.trim() }
+
+fn absolute_length(value: Str) -> F64? {
+  has_unit = ["px", "pt", "pc", "mm", "cm", "in"].any(unit => value.ends_with(unit))
+  numbers.parse(if has_unit { value.first_bytes(value.size - 2) } else { value })
+}
+
+fn is_size(value: Str) -> Bool { absolute_length(value) is some(length) and length >= 0.0 }
+
+fn is_paint_order(words: [Str]) -> Bool {
+  not words.is_empty()
+    and words.size == ["fill", "stroke", "markers"].count(layer => words.has(layer))
+}
+
+fn is_font_family(name: Str) -> Bool {
+  if name.get(0) is some(quote) and quote is '"' | '\'' {
+    return name.bytes[1..].find(quote) == name.size - 2
+  }
+
+  name.lower_ascii() is not "" | "inherit" | "initial" | "unset" | "revert"
+    and name.words().all(css.is_identifier)
+}
+
+test "only valid, absolute values are inherited" {
+  expect meaning("fill", each("#f00", "none", "url(#a)", "url('#a') red", "currentColor"))
+    == :inherited
+  expect meaning("fill", each("", "reed", "var(--a)", "context-fill", "unset")) == :unsupported
+  expect meaning("stroke-width", each("-1", "1em", "5%")) == :unsupported
+  expect meaning("stroke-dasharray", "1, 2px 3") == :inherited
+  expect meaning("stroke-dasharray", each("1,,2", "1 -2", "null")) == :unsupported
+  expect meaning("font-family", "'Font 3', Open Sans") == :inherited
+  expect meaning("font-family", "Font 3") == :unsupported
+  expect meaning("font-weight", "bolder") == :unsupported
+}
+
+test "an effect that's switched off is neutral" {
+  expect meaning("opacity", "1.0") == :neutral and meaning("opacity", ".99") == :effect(:opacity)
+  expect meaning("clip-path", "none") == :neutral
+    and meaning("clip-path", "inherit") == :unsupported
+  expect meaning("transform-origin", "center") == :unsupported
+}
