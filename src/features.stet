@@ -1,0 +1,125 @@
+// Reads all that one element says about itself, in attributes, classes and its style attribute.
+// Whatever isn't known to be harmless counts as unsupported.
+import ./geometry/matrix
+import ./geometry/shape
+import ./style/css { Declaration, Stylesheet }
+import ./style/look { Look }
+import ./style/properties { Effect }
+import ./svg
+import ./xml/dom { Attribute, Element }
+
+pub data Features {
+  look: Look = Look {},
+  effects: List<Effect> = [],
+  own: List<Text> = [],  // What would be lost with the element, and can't be given to its children.
+  unsupported: List<Text> = [],
+}
+
+pub fn of(element: Element, sheet: Stylesheet) -> Features {
+  var features = Features {}, declarations = List<Declaration>()
+  for attribute in element.attributes {
+    match role_of(attribute, element) {
+      :property =>
+        declarations.push(Declaration { name: attribute.name, value: attribute.value.trim() })
+      :other => {}
+      :own => features.own.push(attribute.name)
+      :unsupported => features.unsupported.push(attribute.name)
+    }
+  }
+
+  match matrix.parse(element.get("transform") else "") {
+    some(transform) => features.look.transform = transform
+    none => features.unsupported.push("a malformed or extreme transform")
+  }
+
+  match css_declarations(element, sheet) {
+    some(from_css) => declarations.append(from_css)
+    none => features.unsupported.push("CSS that's malformed or !important")
+  }
+
+  features.add_properties(declarations)
+  for child in element.children {
+    if child is :element(inner) { features.add_child(inner, svg.kind_of(element), sheet) }
+  }
+
+  features
+}
+
+// The declarations that override the element's attributes, weakest first.
+pub fn css_declarations(element: Element, sheet: Stylesheet) -> List<Declaration>? {
+  inline = try css.parse_declarations(element.get("style") else "")
+  (sheet.declarations_for(element.get("class") else "") + inline).flat_map(longhands)
+}
+
+fn longhands(declaration: Declaration) -> List<Declaration> {
+  if declaration.name != "marker" { return [declaration] }
+  ["start", "mid", "end"].map(place => Declaration {
+    name: "marker-{place}",
+    value: declaration.value,
+  })
+}
+
+type AttributeRole = property | own | unsupported | other
+
+fn role_of(attribute: Attribute, element: Element) -> AttributeRole {
+  name = attribute.name
+  if attribute.declares_namespace() or name.starts_with("xml:") {
+    return if svg.kind_of(element) is :group { :unsupported } else { :other }
+  }
+
+  // An editor's own notes don't change the picture, but Inkscape redraws a path effect.
+  if not attribute.namespace.is_empty() {
+    return if name.ends_with(":path-effect") { :own } else { :other }
+  }
+
+  if name is "id" | "class" | "style" | "transform" or name.starts_with("data-") { return :other }
+  if name is "role" | "tabindex" or name.starts_with("aria-") { return :own }
+  if geometry_attributes(element).words().has(name) { :other } else { :property }
+}
+
+fn geometry_attributes(element: Element) -> Str {
+  match svg.kind_of(element) {
+    :text | :text_part => "x y dx dy rotate textLength lengthAdjust href startOffset"
+    :image => "x y width height href preserveAspectRatio"
+    :use => "x y width height href"
+    else => shape.attribute_names(dom.local_name(element.name))
+  }
+}
+
+fn Features.add_properties(edit self, declarations: [Declaration]) {
+  var winners = Map<Text, Text>()
+  for declaration in declarations { winners[declaration.name] = declaration.value }
+  for name, value in winners {
+    match properties.meaning(name, value) {
+      :inherited => if value != "inherit" { @look.style[name] = value }
+      :effect(effect) => @effects.push_unique(effect)
+      :neutral => {}
+      :own => @own.push(name)
+      :unsupported => @unsupported.push("{name}: {value}")
+    }
+  }
+}
+
+// A group's children are judged one by one, but text or a shape is judged as a whole.
+fn Features.add_child(edit self, child: Element, parent: svg.Kind, sheet: Stylesheet) {
+  match svg.kind_of(child) {
+    :label => @own.push("<{child.name}>")
+    :animation => @unsupported.push("animation")
+    :metadata => {}
+    :text_part => @unsupported.append(of(child, sheet).unsupported)
+    else => if parent is :shape | :text | :text_part | :image | :use {
+      @unsupported.push("<{child.name}>")
+    }
+  }
+}
+
+// Gives a supported element a property, in a place where nothing overrides it.
+pub fn set_property(edit element: Element, name: Str, value: Str, sheet: Stylesheet) {
+  overriding = css_declarations(element, sheet) else panic("unsupported elements are never changed")
+  if not overriding.any(each => each.name == name) { return element.set(name, value) }
+
+  var inline = css.parse_declarations(element.get("style") else "") else panic("it was just read")
+  inline.retain(each => each.name != name)
+  inline.push(Declaration { name, value })
+  element.set("style", css.format(inline))
+}

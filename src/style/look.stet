@@ -1,0 +1,24 @@
+// What a group passes down to its contents.
+import /src/geometry/matrix { Matrix }
+
+// Inherited properties and their values.
+pub type Style = Map<Text, Text>
+
+pub data Look { transform: Matrix = Matrix {}, style: Style = Map() }
+
+pub fn Look.is_plain(self) -> Bool { @transform.is_identity() and @style.is_empty() }
+
+// The look that does by itself what this one does inside `outer`.
+pub fn Look.inside(self, outer: Look) -> Look {
+  Look { transform: outer.transform.times(@transform), style: cascade(outer.style, @style) }
+}
+
+pub fn cascade(take outer: Style, inner: Style) -> Style {
+  for name, value in inner { outer[name] = value }
+  outer
+}
+
+// Whether a property whose initial value is `none` has been given another.
+pub fn is_on(style: Style, name: Str) -> Bool { style.get(name) is some(value) and value != "none" }
+
+pub fn is_stroked(style: Style) -> Bool { is_on(style, "stroke") }
