@@ -1,0 +1,93 @@
+// Identifiers, and the references to them.
+import ./svg
+import ./xml/dom { Attribute, Element }
+
+// How many elements have each id, at or below `root`.
+pub fn defined(root: Element) -> Map<Text, Int> {
+  var counts = Map<Text, Int>()
+  root.walk(element => {
+    if element.get("id") is some(id) { counts.increment(id) }
+  })
+
+  counts
+}
+
+// The ids that are referred to at or below `root`.
+pub fn referenced(root: Element) -> Set<Text> {
+  var found = Set<Text>()
+  root.walk(element => {
+    for attribute in element.attributes { found.extend(named_by(attribute, element)) }
+    if dom.local_name(element.name) == "style" { found.extend(named_in_urls(element.own_text())) }
+  })
+
+  found
+}
+
+// The id that a link such as "#star" leads to, or none if it leads to another file.
+pub fn fragment(link: Str) -> Text? {
+  id = try link.trim().strip_prefix("#")
+  id.percent_decode() else id
+}
+
+fn named_by(attribute: Attribute, element: Element) -> List<Text> {
+  value = attribute.value
+  if svg.is_link(attribute) {
+    return if fragment(value) is some(id) { [id] } else { [] }
+  }
+
+  match dom.local_name(attribute.name) {
+    "aria-labelledby" | "aria-describedby" | "aria-details" | "aria-controls" | "aria-owns"
+      | "aria-flowto" => value.words().map(id => "{id}")
+    "begin" | "end" if svg.kind_of(element) is :animation =>
+      value.split(';').filter_map(named_in_timing)
+    "from" | "to" | "values" if element.get("attributeName")?.ends_with("href") == true =>
+      value.split(';').filter_map(fragment)
+    // These are Inkscape's.
+    "path-effect" | "perspectiveID" | "connection-start" | "connection-end" | "href" =>
+      value.split(';').filter_map(fragment)
+    else => named_in_urls(value)
+  }
+}
+
+// A time such as "button.click + 0.5s" names an element, and "0.5s" doesn't.
+fn named_in_timing(timing: Str) -> Text? {
+  (id, event) = timing.trim().cut('.')
+  if (try event).get(0)?.is_letter() == true { id } else { none }
+}
+
+fn named_in_urls(css: Str) -> List<Text> {
+  var found = List<Text>()
+  pieces = css.split('(').list()
+  for at in 1..pieces.size {
+    if not pieces[at - 1].last_bytes(3).equals_no_case_ascii("url") { continue }
+    link = pieces[at].cut(')').0.trim().trim_chars(ascii_set("\"'"))
+    if fragment(link) is some(id) { found.push(id) }
+  }
+
+  found
+}
+
+// A reference leads to the first element that has the id, so this takes it off the later ones.
+// Returns the ids that were repeated.
+pub fn make_unique(edit root: Element) -> Set<Text> {
+  wanted = referenced(root)
+  var seen = Set<Text>(), repeated = Set<Text>()
+  root.edit_each(element => {
+    id: Text = element.get("id") else return
+    if seen.has(id) {
+      repeated.add(id)
+      element.remove("id")
+    } else if wanted.has(id) {
+      seen.add(id)
+    }
+  })
+
+  repeated
+}
+
+// Whether each reference leads to exactly one element, unless it's one of those that were
+// `dangling` to begin with.
+pub fn are_sound(root: Element, dangling: Set<Text>) -> Bool {
+  counts = defined(root)
+  referenced(root).all(id => dangling.has(id) or counts.get(id) == 1)
+}

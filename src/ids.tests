@@ -1,0 +1,31 @@
+fn drawing(body: Str) -> Element { svg.parse("<svg>{body}</svg>").root }
+
+test "every kind of reference is found" {
+  body = each(
+    `<use href="#a"/>`,
+    `<use xmlns:l="http://www.w3.org/1999/xlink" l:href=" #%61"/>`,
+    `<rect fill="url(#a) #fff"/>`,
+    `<rect style="stroke:rgb(0,0,0);fill:URL( '#a' )"/>`,
+    `<style><![CDATA[.b{fill:url("#a")}]]></style>`,
+    `<g aria-labelledby="a"/>`,
+    `<set begin="0.5s; a.click+1.5s" attributeName="fill" to="#fff"/>`,
+    `<set attributeName="href" to="#a"/>`,
+  )
+
+  expect referenced(drawing(body)).keys() == ["a"]
+}
+
+expect referenced(drawing(`<use href="other.svg#a" fill="#abc"/>`)).is_empty()
+
+test "the first element keeps an id that's repeated and referenced" {
+  var root = drawing(`<g id="a"><path id="a"/></g><g id="b"/><g id="b"/><use href="#a"/>`)
+  expect not are_sound(root, Set())
+  expect make_unique(edit root).keys() == ["a"]
+  expect root == drawing(`<g id="a"><path/></g><g id="b"/><g id="b"/><use href="#a"/>`)
+  expect are_sound(root, Set())
+}
+
+test "a reference may lead nowhere only if it always did" {
+  root = drawing(`<use href="#a"/>`)
+  expect not are_sound(root, Set()) and are_sound(root, referenced(root))
+}
