@@ -1,0 +1,48 @@
+// Why a group was kept.
+import ./style/properties { Effect }
+import ./xml/dom { Element }
+
+pub type Reason =
+  | effects(List<Effect>)
+  | unsupported(feature: Text)
+  | referenced
+  | own(feature: Text)
+  | uneven_scale(shape: Mention)
+  | extreme_scale
+  | holds_pinned(Mention)
+  | holds_unsupported(Mention, feature: Text)
+  | inside(Mention)
+  | whole_drawing(feature: Text)
+
+pub fn Reason.explain(self) -> Text {
+  match self {
+    :effects(effects) => "it has {effects.map(effect => effect.noun).join(" and ")}"
+    :unsupported(feature) => "it has an unsupported feature ({feature})"
+    :referenced => "its id is still referenced"
+    :own(feature) => "its {feature} can't be moved to its contents"
+    :uneven_scale(shape) =>
+      "its uneven scaling can't be folded into the stroked {shape.with_line()}"
+    :extreme_scale => "its transform is too large or small to combine with those inside it"
+    :holds_pinned(child) =>
+      "its transform and styles would also change {child.with_line()} where that's referenced"
+    :holds_unsupported(child, feature) =>
+      "it holds {child.with_line()}, which is unsupported ({feature})"
+    :inside(parent) => "it's inside {parent.with_line()}, which stays intact"
+    :whole_drawing(feature) => "the drawing has {feature}, which may depend on its structure"
+  }
+}
+
+// What a person needs to find an element in the original file.
+pub data Mention { tag: Text, line: Int }
+
+pub fn mention(element: Element) -> Mention {
+  tag = if element.get("id") is some(id) {
+    "<{element.name} id=\"{id}\">"
+  } else {
+    "<{element.name}>"
+  }
+
+  Mention { tag, line: element.line }
+}
+
+fn Mention.with_line(self) -> Text { "{@tag} on line {@line}" }

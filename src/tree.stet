@@ -1,0 +1,74 @@
+// The drawing as groups that might be dissolved and leaves that can't be, and dissolving them.
+import ./reason { Reason, mention }
+import ./style/look { Look, Style }
+import ./svg
+import ./xml/dom { Element, Node }
+
+// `look` starts as what the element declares, and takes in that of each group dissolved around it.
+pub type Item = leaf(look: Look, leaf: Leaf) | group(look: Look, group: Group, children: List<Item>)
+
+// `shell` is the group's element without its children.
+pub data Group { shell: Element, kept_because: Reason? = none }
+
+pub type Leaf =
+  | shape(Element)  // Its coordinates can be rewritten.
+  | whole(Element, reason: Reason?)  // It takes a look as attributes, and its contents stay intact.
+  | definition(Element)  // It inherits styles, but no transform.
+  | pinned(Element)  // It's used from elsewhere too, so it mustn't change.
+  | unsupported(Element, feature: Text)  // It mustn't change, or get another parent.
+  | inert(Node)  // It draws nothing.
+
+// Replaces each needless group by its children. `inherited` is the style around the items.
+pub fn dissolve_all(take items: List<Item>, inherited: Style) -> List<Item> {
+  var flat = List<Item>()
+  for item in take items { flat.append(dissolve(item, inherited)) }
+  flat
+}
+
+fn dissolve(take item: Item, inherited: Style) -> List<Item> {
+  match take item {
+    :leaf(own, leaf) => [:leaf(own, leaf)]
+    :group(own, group, nested) => {
+      style = look.cascade(inherited, own.style)
+      children = dissolve_all(nested, style)
+      kept_because = group.kept_because else reason_to_keep(own, children, style)
+      if kept_because is none { return push_down(own, children) }
+      [:group(own, Group { shell: group.shell, kept_because }, children)]
+    }
+  }
+}
+
+fn push_down(outer: Look, take children: List<Item>) -> List<Item> {
+  var pushed = List<Item>()
+  for child in take children { pushed.push(child.inside(outer)) }
+  pushed
+}
+
+fn Item.inside(take self, outer: Look) -> Item {
+  match take self {
+    :leaf(own, leaf) => :leaf(own.inside(outer), leaf)
+    :group(own, group, children) => :group(own.inside(outer), group, children)
+  }
+}
+
+// Why the children can't take on their group's look. `style` is all that they inherit.
+fn reason_to_keep(outer: Look, children: [Item], style: Style) -> Reason? {
+  for child in children {
+    (:leaf(own, _) | :group(own, _, _)) = child
+    if outer.transform.times(own.transform).is_extreme() { return :extreme_scale }
+    :leaf(_, leaf) = child else continue
+    match leaf {
+      :unsupported(element, feature) => return :holds_unsupported(mention(element), feature)
+      :pinned(element) => if not outer.is_plain() { return :holds_pinned(mention(element)) }
+      :shape(element) | :whole(element, _) => {
+        if outer.transform.is_even() or svg.kind_of(element) is not :shape | :text { continue }
+        if look.is_stroked(look.cascade(style, own.style)) {
+          return :uneven_scale(mention(element))
+        }
+      }
+      :definition(_) | :inert(_) => {}
+    }
+  }
+
+  none
+}
