@@ -37,6 +37,11 @@ pub fn of(element: Element, sheet: Stylesheet) -> Features {
     none => features.unsupported.push("CSS that's malformed or !important")
   }
 
+  // The root and the definitions stay where they are, so only what they pass down matters.
+  if svg.kind_of(element) is :unknown | :symbol | :defs | :gradient | :definition {
+    declarations.retain(each => properties.sets_inherited(each.name))
+  }
+
   features.add_properties(declarations)
   for child in element.children {
     if child is :element(inner) { features.add_child(inner, svg.kind_of(element), sheet) }
@@ -104,7 +109,8 @@ fn Features.add_properties(edit self, declarations: [Declaration]) {
 fn Features.add_child(edit self, child: Element, parent: svg.Kind, sheet: Stylesheet) {
   match svg.kind_of(child) {
     :label => @own.push("<{child.name}>")
-    :animation => @unsupported.push("animation")
+    // One with a link animates the element that it names, and not its parent.
+    :animation => if not child.attributes.any(svg.is_link) { @unsupported.push("animation") }
     :metadata => {}
     :text_part => @unsupported.append(of(child, sheet).unsupported)
     else => if parent is :shape | :text | :text_part | :image | :use {

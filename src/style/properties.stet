@@ -87,6 +87,11 @@ fn is_own(name: Str) -> Bool {
     or name is "pointer-events" | "cursor"
 }
 
+// Whether this is one of the properties that are pushed to children, or a shorthand for some.
+pub fn sets_inherited(name: Str) -> Bool {
+  name is "font" | "all" or is_valid_inherited(name, "") is not none
+}
+
 // Whether an inherited property matters only to text.
 pub fn is_for_text(name: Str) -> Bool {
   name.starts_with("font-") or name.starts_with("text-") or name.ends_with("-spacing")

@@ -1,0 +1,44 @@
+// Looks over a whole drawing for its stylesheet, and for anything that rules out every change.
+import ./features
+import ./style/css { Stylesheet }
+import ./svg
+import ./xml/dom { Document, Element }
+
+pub type Survey = supported(Stylesheet) | unsupported(feature: Text)
+
+pub fn survey(document: Document) -> Survey {
+  if document.before_root.any(piece => piece.starts_with("<?xml-stylesheet")) {
+    return :unsupported("an external stylesheet")
+  }
+
+  var sheet = Stylesheet(), is_understood = true, has_script = false
+  document.root.walk(element => {
+    if is_scripted(element) { has_script = true }
+    if dom.local_name(element.name) == "style"
+        and not (always_applies(element) and sheet.add(element.own_text())) {
+      is_understood = false
+    }
+  })
+
+  if has_script { return :unsupported("a script") }
+  if not is_understood {
+    return :unsupported("a stylesheet with more than plain class rules")
+  }
+
+  if features.of(document.root, sheet).unsupported.first() is some(feature) {
+    return :unsupported("an unsupported feature on its root ({feature})")
+  }
+
+  :supported(sheet)
+}
+
+fn is_scripted(element: Element) -> Bool {
+  dom.local_name(element.name) == "script"
+    or element.attributes.any(each => each.name.starts_with("on"))
+}
+
+fn always_applies(style: Element) -> Bool {
+  style.namespace == svg.namespace
+    and style.get("media") is none
+    and style.get("type") is none | some("text/css")
+}
