@@ -2,7 +2,7 @@
 import cli
 import io
 import system
-import ./svg
+import ./untangle { untangle }
 
 // Removes needless groups from an SVG drawing, and says why each of the others was kept.
 data Options {
@@ -34,10 +34,11 @@ fn main() -> u8 {
     return report_error(2, "--out would replace the original drawing")
   }
 
-  drawing = svg.write(svg.parse(input)) catch e { return report_error(1, e.message) }
-  io.save_or_print(options.out?.path(), add => add(drawing)) catch e {
+  outcome = untangle(input) catch e { return report_error(1, e.message) }
+  io.save_or_print(options.out?.path(), add => add(outcome.drawing)) catch e {
     return report_error(3, "the drawing wasn't written: {e}")
   }
 
+  io.print_error(outcome.report.format())
   0
 }

@@ -1,8 +1,9 @@
 // These tests run the real main on a simulated machine.
 import server/scenarios { CommandResult, check_all_or_nothing, read_file, run_command }
 
-const tangled = `<svg><circle r="1"/></svg>`
-const untangled = "<svg>\n  <circle r=\"1\"/>\n</svg>\n"
+const tangled = `<svg><g transform="scale(2)"><path d="M0 0h1"/></g><g opacity=".5"/></svg>`
+const untangled = "<svg>\n  <path d=\"M0 0 L2 0\"/>\n  <g opacity=\".5\"/>\n</svg>\n"
+const reasons = "line 1: kept <g>: it has opacity\ngroups: 2 before, 1 after\n"
 
 fn with_tool(scene: fn()) {
   scenarios.run(main, autostart: false, files: [("in.svg", tangled), ("old.svg", "old")], scene)
@@ -14,9 +15,9 @@ fn refusal(exit_code: u8, message: Str) -> CommandResult {
 
 test "it reads a file or standard input, and writes a file or standard output" with scenarios {
   with_tool(() => {
-    expect run_command("in.svg") == CommandResult { stdout: untangled }
-    expect run_command("", input: tangled) == CommandResult { stdout: untangled }
-    expect run_command("in.svg -o out.svg") == CommandResult {}
+    expect run_command("in.svg") == CommandResult { stdout: untangled, stderr: reasons }
+    expect run_command("", input: tangled) == CommandResult { stdout: untangled, stderr: reasons }
+    expect run_command("in.svg -o out.svg") == CommandResult { stderr: reasons }
     expect read_file("out.svg") == untangled
   })
 }

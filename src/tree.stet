@@ -18,6 +18,14 @@ pub type Leaf =
   | unsupported(Element, feature: Text)  // It mustn't change, or get another parent.
   | inert(Node)  // It draws nothing.
 
+pub fn Leaf.into_node(take self) -> Node {
+  match take self {
+    :shape(element) | :whole(element, _) | :definition(element) => :element(element)
+    :pinned(element) | :unsupported(element, _) => :element(element)
+    :inert(node) => node
+  }
+}
+
 // Replaces each needless group by its children. `inherited` is the style around the items.
 pub fn dissolve_all(take items: List<Item>, inherited: Style) -> List<Item> {
   var flat = List<Item>()

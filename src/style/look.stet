@@ -13,9 +13,10 @@ pub fn Look.inside(self, outer: Look) -> Look {
   Look { transform: outer.transform.times(@transform), style: cascade(outer.style, @style) }
 }
 
-pub fn cascade(take outer: Style, inner: Style) -> Style {
-  for name, value in inner { outer[name] = value }
-  outer
+pub fn cascade(outer: Style, inner: Style) -> Style {
+  var style = outer
+  for name, value in inner { style[name] = value }
+  style
 }
 
 // Whether a property whose initial value is `none` has been given another.

@@ -1,0 +1,97 @@
+// Turns dissolved items back into elements, and notes each group that's left.
+import ./features
+import ./fold
+import ./geometry/matrix { Matrix }
+import ./geometry/shape
+import ./reason { Reason, mention }
+import ./report { Kept }
+import ./style/css { Stylesheet }
+import ./style/look { Look, Style }
+import ./style/properties
+import ./svg
+import ./tree { Item, Leaf }
+import ./xml/dom { Element, Node }
+
+pub data Emitter { sheet: Stylesheet, kept: List<Kept> = [] }
+
+pub fn Emitter.emit_all(edit self, take items: List<Item>, inherited: Style) -> List<Node> {
+  var nodes = List<Node>()
+  for item in take items {
+    match take item {
+      :leaf(wanted, leaf) => nodes.push(@emit_leaf(leaf, wanted, inherited))
+      :group(wanted, group, children) => {
+        var element = group.shell
+        @note(element, group.kept_because else panic("a group without a reason is dissolved"))
+        @dress(edit element, wanted)
+        element.children = @emit_all(children, look.cascade(inherited, wanted.style))
+        nodes.push(:element(element))
+      }
+    }
+  }
+
+  nodes
+}
+
+fn Emitter.emit_leaf(edit self, take leaf: Leaf, wanted: Look, inherited: Style) -> Node {
+  match edit leaf {
+    :shape(element) => @dress_shape(edit element, wanted, inherited)
+    :whole(element, reason) => {
+      @dress(edit element, wanted)
+      if reason is some(why) { @note(element, why) }
+    }
+    :definition(element) => @dress_definition(edit element, copy wanted.style)
+    :pinned(element) => @note(element, :referenced)
+    :unsupported(element, feature) => @note(element, :unsupported(feature))
+    :inert(_) => {}
+  }
+
+  node = leaf.into_node()
+  if node is :element(element) {
+    @kept.append(report.kept_inside(element, :inside(mention(element))))
+  }
+
+  node
+}
+
+fn Emitter.note(edit self, element: Element, reason: Reason) {
+  if report.kept(element, reason) is some(entry) { @kept.push(entry) }
+}
+
+// Gives the element a look, and leaves alone whatever it already says correctly.
+fn Emitter.dress(self, edit element: Element, wanted: Look) {
+  own = features.of(element, @sheet).look
+  for name, value in wanted.style {
+    if own.style.get(name) != value { features.set_property(edit element, name, value, @sheet) }
+  }
+
+  if wanted.transform == own.transform { return }
+  if wanted.transform.is_identity() {
+    element.remove("transform")
+  } else {
+    element.set("transform", wanted.transform.format())
+  }
+}
+
+fn Emitter.dress_definition(self, edit element: Element, take style: Style) {
+  if svg.kind_of(element) is :gradient {
+    style.retain((name, _) => properties.is_for_gradients(name))
+  }
+
+  @dress(edit element, Look { ..features.of(element, @sheet).look, style })
+}
+
+fn Emitter.dress_shape(self, edit element: Element, take wanted: Look, inherited: Style) {
+  // A shape that can't be read may be measured in ems, so it needs its font too.
+  geometry = shape.parse(element) else return @dress(edit element, wanted)
+  wanted.style.retain((name, _) => not properties.is_for_text(name))
+
+  if not wanted.transform.is_identity()
+      and not fold.is_anchored(element, features.of(element, @sheet).effects)
+      and fold.fold(geometry, wanted.transform, look.cascade(inherited, wanted.style))
+        is some(folded) {
+    folded.shape.write(edit element)
+    wanted = Look { transform: Matrix {}, style: look.cascade(wanted.style, folded.stroke) }
+  }
+
+  @dress(edit element, wanted)
+}

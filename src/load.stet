@@ -1,0 +1,51 @@
+// Sorts a drawing's elements into groups and leaves.
+import ./features { Features }
+import ./reason { Reason }
+import ./style/css { Stylesheet }
+import ./style/look { Look }
+import ./svg
+import ./tree { Group, Item }
+import ./xml/dom { Element, Node }
+
+// `pinned` has the ids that the output will refer to.
+pub data Loader { sheet: Stylesheet, pinned: Set<Text> }
+
+pub fn Loader.load_all(self, take nodes: List<Node>) -> List<Item> {
+  var items = List<Item>()
+  for node in take nodes {
+    match take node {
+      :element(element) => items.push(@load(element))
+      :text(text) if text.is_blank() => {}
+      other => items.push(:leaf(Look {}, :inert(other)))
+    }
+  }
+
+  items
+}
+
+fn Loader.load(self, take element: Element) -> Item {
+  kind = svg.kind_of(element)
+  if kind is :label | :metadata | :animation { return :leaf(Look {}, :inert(:element(element))) }
+  if kind is :unknown | :text_part {
+    return :leaf(Look {}, :unsupported(element, "that kind of element"))
+  }
+
+  Features { look: own, effects, own: attached, unsupported } = features.of(element, @sheet)
+  if unsupported.first() is some(feature) { return :leaf(own, :unsupported(element, feature)) }
+  if kind is :defs | :gradient | :definition { return :leaf(own, :definition(element)) }
+  if kind is :symbol or @is_pinned(element) { return :leaf(own, :pinned(element)) }
+  if kind is :shape { return :leaf(own, :shape(element)) }
+  if kind is not :group { return :leaf(own, :whole(element, none)) }
+  if not effects.is_empty() { return :leaf(own, :whole(element, Reason.effects(effects))) }
+
+  children = @load_all(replace(edit element.children, []))
+  :group(
+    own,
+    Group { shell: element, kept_because: attached.first().map(name => Reason.own(name)) },
+    children,
+  )
+}
+
+fn Loader.is_pinned(self, element: Element) -> Bool {
+  element.get("id") is some(id) and @pinned.has(id)
+}
