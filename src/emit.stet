@@ -12,7 +12,7 @@ import ./svg
 import ./tree { Item, Leaf }
 import ./xml/dom { Element, Node }
 
-pub data Emitter { sheet: Stylesheet, kept: List<Kept> = [] }
+pub data Emitter { sheet: read Stylesheet, kept: List<Kept> = [] }
 
 pub fn Emitter.emit_all(edit self, take items: List<Item>, inherited: Style) -> List<Node> {
   var nodes = List<Node>()

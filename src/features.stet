@@ -68,7 +68,7 @@ type AttributeRole = property | own | unsupported | other
 
 fn role_of(attribute: Attribute, element: Element) -> AttributeRole {
   name = attribute.name
-  if attribute.declares_namespace() or name.starts_with("xml:") {
+  if attribute.sets_scope() {
     return if svg.kind_of(element) is :group { :unsupported } else { :other }
   }
 

@@ -1,6 +1,7 @@
 // Sorts a drawing's elements into groups and leaves.
 import ./features { Features }
 import ./reason { Reason }
+import ./reuse { Library }
 import ./style/css { Stylesheet }
 import ./style/look { Look }
 import ./svg
@@ -8,7 +9,7 @@ import ./tree { Group, Item }
 import ./xml/dom { Element, Node }
 
 // `pinned` has the ids that the output will refer to.
-pub data Loader { sheet: Stylesheet, pinned: Set<Text> }
+pub data Loader { sheet: read Stylesheet, library: read Library, pinned: read Set<Text> }
 
 pub fn Loader.load_all(self, take nodes: List<Node>) -> List<Item> {
   var items = List<Item>()
@@ -24,6 +25,8 @@ pub fn Loader.load_all(self, take nodes: List<Node>) -> List<Item> {
 }
 
 fn Loader.load(self, take element: Element) -> Item {
+  max_depth dom.max_nesting
+
   kind = svg.kind_of(element)
   if kind is :label | :metadata | :animation { return :leaf(Look {}, :inert(:element(element))) }
   if kind is :unknown | :text_part {
@@ -35,8 +38,15 @@ fn Loader.load(self, take element: Element) -> Item {
   if kind is :defs | :gradient | :definition { return :leaf(own, :definition(element)) }
   if kind is :symbol or @is_pinned(element) { return :leaf(own, :pinned(element)) }
   if kind is :shape { return :leaf(own, :shape(element)) }
-  if kind is not :group { return :leaf(own, :whole(element, none)) }
+  if kind is :text | :image { return :leaf(own, :whole(element, none)) }
   if not effects.is_empty() { return :leaf(own, :whole(element, Reason.effects(effects))) }
+
+  if kind is :use {
+    return match @library.resolve(element) {
+      :resolved(group) => @load(group)
+      :kept(reason) => :leaf(own, :whole(element, reason))
+    }
+  }
 
   children = @load_all(replace(edit element.children, []))
   :group(

@@ -3,7 +3,7 @@ import server/scenarios { CommandResult, check_all_or_nothing, read_file, run_co
 
 const tangled = `<svg><g transform="scale(2)"><path d="M0 0h1"/></g><g opacity=".5"/></svg>`
 const untangled = "<svg>\n  <path d=\"M0 0 L2 0\"/>\n  <g opacity=\".5\"/>\n</svg>\n"
-const reasons = "line 1: kept <g>: it has opacity\ngroups: 2 before, 1 after\n"
+const reasons = "line 1: kept <g>: it has opacity\ngroups: 2 -> 1, uses: 0 -> 0\n"
 
 fn with_tool(scene: fn()) {
   scenarios.run(main, autostart: false, files: [("in.svg", tangled), ("old.svg", "old")], scene)

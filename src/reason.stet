@@ -1,4 +1,4 @@
-// Why a group was kept.
+// Why a group or a <use> was kept.
 import ./style/properties { Effect }
 import ./xml/dom { Element }
 
@@ -13,6 +13,16 @@ pub type Reason =
   | holds_unsupported(Mention, feature: Text)
   | inside(Mention)
   | whole_drawing(feature: Text)
+  | unresolved(Unresolved)
+
+// Why a copy can't stand in for the target of a <use>.
+pub table Unresolved | explanation: Str {
+  missing            | "its target isn't in this file"
+  circular           | "its references go round in a circle"
+  too_large          | "it stands for too many elements to copy"
+  viewport           | "its target is a symbol that may clip or resize its contents"
+  unsupported        | "its target has an unsupported feature"
+}
 
 pub fn Reason.explain(self) -> Text {
   match self {
@@ -29,6 +39,7 @@ pub fn Reason.explain(self) -> Text {
       "it holds {child.with_line()}, which is unsupported ({feature})"
     :inside(parent) => "it's inside {parent.with_line()}, which stays intact"
     :whole_drawing(feature) => "the drawing has {feature}, which may depend on its structure"
+    :unresolved(obstacle) => obstacle.explanation
   }
 }
 

@@ -8,7 +8,11 @@ pub data Kept { element: Mention, reason: Reason }
 
 // The entry for an element that's in the output, if it's of a kind that's reported.
 pub fn kept(element: Element, reason: Reason) -> Kept? {
-  if svg.kind_of(element) is :group { Kept { element: mention(element), reason } } else { none }
+  if svg.kind_of(element) is :group | :use {
+    Kept { element: mention(element), reason }
+  } else {
+    none
+  }
 }
 
 pub fn kept_inside(parent: Element, reason: Reason) -> List<Kept> {
@@ -27,8 +31,21 @@ pub data Report {
   kept: List<Kept>,
   repeated_ids: Set<Text>,
   dangling_ids: Set<Text>,
-  groups_before: Int,
-  groups_after: Int,
+  before: Census,
+  after: Census,
+}
+
+pub data Census { groups: Int = 0, uses: Int = 0 }
+
+pub fn Census.of(root: Element) -> Census {
+  var census = Census {}
+  root.walk(element => match svg.kind_of(element) {
+    :group => census.groups += 1
+    :use => census.uses += 1
+    else => {}
+  })
+
+  census
 }
 
 pub fn Report.format(self) -> Text {
@@ -42,7 +59,7 @@ pub fn Report.format(self) -> Text {
     lines.push("warning: #{id} is referenced, but the original has no such id")
   }
 
-  lines.push("groups: {@groups_before} before, {@groups_after} after")
+  lines.push("groups: {@before.groups} -> {@after.groups}, uses: {@before.uses} -> {@after.uses}")
 
   // An id or a value from the file mustn't be able to add a line or steer the terminal.
   lines.map(line => printf.replace_control_chars(line)).join("\n")

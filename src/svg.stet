@@ -52,6 +52,16 @@ pub fn is_link(attribute: Attribute) -> Bool {
     or (attribute.namespace == xlink_namespace and dom.local_name(attribute.name) == "href")
 }
 
+// A plain href wins over XLink's.
+pub fn link(element: Element) -> Str? {
+  element.get("href") else (try element.attributes.first_where(is_link)).value[..]
+}
+
+pub fn is_for_xlink(attribute: Attribute) -> Bool {
+  attribute.namespace == xlink_namespace
+    or (attribute.declares_namespace() and attribute.value == xlink_namespace)
+}
+
 pub fn parse(bytes: [u8]) -> Document {
   // A drawing that was cut out of a web page often declares neither.
   presumed = [

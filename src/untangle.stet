@@ -3,23 +3,33 @@ import ./emit { Emitter }
 import ./features
 import ./ids
 import ./load { Loader }
-import ./report { Kept, Report }
+import ./report { Census, Kept, Report }
+import ./reuse { Library }
 import ./style/css { Stylesheet }
 import ./survey
 import ./svg
 import ./tree
-import ./xml/dom { Element }
+import ./xml/dom { Element, Node }
 
 pub data Outcome { drawing: Text, report: Report }
 
 pub fn untangle(input: [u8]) -> Outcome {
   var document = svg.parse(input)
-  groups_before = count(document.root, :group)
+  before = Census.of(document.root)
   repeated_ids = ids.make_unique(edit document.root)
   dangling_ids = ids.referenced(document.root).difference(Set.of(ids.defined(document.root).keys()))
 
   kept = match survey.survey(document) {
-    :supported(sheet) => simplify(edit document.root, sheet)
+    :supported(sheet) => {
+      (children, entries) = simplify(document.root, sheet) catch TooDeep(_) {
+        fail svg.InvalidDrawing {
+          message: "groups and references are nested more than {dom.max_nesting} deep",
+        }
+      }
+
+      document.root.children = children
+      entries
+    }
     :unsupported(feature) => report.kept_inside(document.root, :whole_drawing(feature))
   }
 
@@ -27,26 +37,28 @@ pub fn untangle(input: [u8]) -> Outcome {
     panic("a referenced id was lost or repeated")
   }
 
-  groups_after = count(document.root, :group)
+  after = Census.of(document.root)
   Outcome {
     drawing: svg.write(document),
-    report: Report { kept, repeated_ids, dangling_ids, groups_before, groups_after },
+    report: Report { kept, repeated_ids, dangling_ids, before, after },
   }
 }
 
-fn simplify(edit root: Element, sheet: Stylesheet) -> List<Kept> {
+// What's still referenced has to be left alone, but which references remain depends on what's left
+// alone. So this hopes that every <use> is resolved, and starts again if it finds that one isn't.
+fn simplify(root: Element, sheet: Stylesheet) -> (List<Node>, List<Kept>) {
   style = features.of(root, sheet).look.style
-  loader = Loader { sheet, pinned: ids.referenced(root) }
-  var emitter = Emitter { sheet }
-  root.children = emitter.emit_all(tree.dissolve_all(loader.load_all(root.children), style), style)
-  emitter.kept
-}
-
-fn count(root: Element, kind: svg.Kind) -> Int {
-  var total = 0
-  root.walk(element => {
-    if svg.kind_of(element) == kind { total += 1 }
-  })
-
-  total
+  library = Library(root, sheet)
+  var pinned = ids.referenced(root)
+  pinned.retain(id => not library.is_reused(id))
+  var attempt = Element { ..root, children: [] }
+  loop {
+    pinned = library.with_dependencies(pinned)
+    items = Loader { sheet, library, pinned }.load_all(copy root.children)
+    var emitter = Emitter { sheet }
+    attempt.children = emitter.emit_all(tree.dissolve_all(items, style), style)
+    remaining = ids.referenced(attempt)
+    if pinned.has_all(remaining) { return (attempt.children, emitter.kept) }
+    pinned.add_all(remaining)
+  }
 }

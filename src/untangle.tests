@@ -77,8 +77,10 @@ test "what's referenced from elsewhere doesn't change" {
   expect drawn(shape) == shape
   expect reasons(shape) == [
     `its transform and styles would also change <path id="a"> on line 1 where that's referenced`,
+    "it's inside <clipPath> on line 1, which stays intact",
   ]
-  expect reasons(`<g id="a"/>` + clip) == ["its id is still referenced"]
+  expect reasons(`<g id="a"/>` + clip)
+    == ["its id is still referenced", "it's inside <clipPath> on line 1, which stays intact"]
 }
 
 test "a title or an unknown element keeps its group, whose other contents are untangled" {
@@ -108,10 +110,56 @@ test "repeated and missing ids are reported" {
   expect outcome(body).report.format().lines() == [
     `warning: several elements had the id "a", and only the first keeps it`,
     "warning: #b is referenced, but the original has no such id",
-    "groups: 0 before, 0 after",
+    "groups: 0 -> 0, uses: 0 -> 0",
   ]
 }
 
 test "an id can't add a line to the report" {
   expect outcome(`<g id="a&#10;b" opacity="0"/>`).report.format().lines().size == 2
+}
+
+test "a reused shape is copied without its id, and inherits from where it's used" {
+  expect drawn(
+    `<g fill="red"><path id="a" d="M0 0"/></g><use xlink:href="#a" x="1" transform="scale(2)" fill="tan"/>`
+  ) == `<path id="a" d="M0 0" fill="red"/><path d="M2 0" fill="tan"/>`
+}
+
+test "references to groups and to other references are resolved" {
+  expect drawn(`<use href="#b" y="2"/><g id="a"><path d="M0 0"/></g><use id="b" href="#a" x="1"/>`)
+    == `<path d="M1 2"/><path d="M0 0"/><path d="M1 0"/>`
+}
+
+test "one reference that stays protects its target, while the others are resolved" {
+  stays = `<g transform="scale(2)"><path id="a" d="m1 1"/></g><use href="#a" opacity=".5"/>`
+  expect drawn(stays + `<use href="#a" x="1"/>`) == stays + `<path d="M2 1"/>`
+}
+
+test "a reference that can't be resolved stays, and is reported" {
+  (rest, reason) = each(
+    ("", "its target isn't in this file"),
+    (`<g id="a"><use href="#a"/></g>`, "its references go round in a circle"),
+    (`<symbol id="a"/>`, "its target is a symbol that may clip or resize its contents"),
+    (`<path id="a" fill="context-fill"/>`, "its target has an unsupported feature"),
+    (`<path id="a"/><set href="#a"/>`, "its target has an unsupported feature"),
+    (`<g xmlns:p="p"><path id="a" p:q=""/></g>`, "its target has an unsupported feature"),
+    (`<svg id="a"/>`, "its target has an unsupported feature"),
+  )
+
+  body = `<use href="#a"/>` + rest
+  expect drawn(body) == body and reasons(body)[0] == reason
+}
+
+// Definitions in which each level uses the one below several times, and a use of the top one.
+fn tower(levels: Int, uses_per_level: Int) -> Text {
+  var body = `<defs><path id="n0"/>`
+  for level in 0..levels {
+    body.add("<g id='n{level + 1}'>{"<use href='#n{level}'/>".repeat(uses_per_level)}</g>")
+  }
+
+  "<use href='#n{levels}'/>{body}</defs>"
+}
+
+test "references can't exhaust the memory or the stack" {
+  expect reasons(tower(80, 10))[0] == "it stands for too many elements to copy"
+  expect outcome(tower(3000, 1)) fails svg.InvalidDrawing { .. }
 }

@@ -14,7 +14,7 @@ pub fn Look.inside(self, outer: Look) -> Look {
 }
 
 pub fn cascade(outer: Style, inner: Style) -> Style {
-  var style = outer
+  var style = copy outer
   for name, value in inner { style[name] = value }
   style
 }

@@ -26,6 +26,9 @@ pub fn local_name(name: Str) -> Str { name.cut(':').1 else name }
 
 pub fn Attribute.declares_namespace(self) -> Bool { @name.cut(':').0 == "xmlns" }
 
+// Whether it says how to read everything inside its element, as xmlns and xml:space do.
+pub fn Attribute.sets_scope(self) -> Bool { @declares_namespace() or @name.starts_with("xml:") }
+
 pub fn Element.get(self, name: Str) -> Str? {
   from self
 

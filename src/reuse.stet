@@ -1,0 +1,185 @@
+// Resolves a <use> into the group that SVG says it stands for, which holds a copy of its target.
+import ./features
+import ./geometry/numbers
+import ./ids
+import ./reason { Reason, Unresolved }
+import ./style/css { Stylesheet }
+import ./svg
+import ./xml/dom { Element }
+
+// A few lines of references to references can stand for billions of shapes. One that stands for
+// more elements than this is simpler as it is.
+const max_copied_elements = 100_000
+
+// The elements that have ids, and what's known about those that a <use> names.
+pub type Library {
+  elements: Map<Text, read Element>,
+  scoped: Set<Text>,    // These rely on a namespace or an xml: setting that's declared around them.
+  animated: Set<Text>,  // An animation names these, and wouldn't reach a copy.
+  verdicts: Map<Text, Verdict>,
+}
+
+// `size` counts the elements that the target stands for, once every reference in it is resolved.
+data Verdict { size: Int = 0, obstacle: Unresolved? = none }
+
+pub fn Library.new(root: Element, sheet: Stylesheet) -> Library {
+  from root
+
+  var library = Library { elements: Map(), scoped: Set(), animated: Set(), verdicts: Map() }
+  if root.get("id") is some(id) { library.elements[id] = root }
+  for child in root.children {
+    if child is :element(element) { library.index(element, false) }
+  }
+
+  _ = library.measure(root, sheet)
+  library
+}
+
+fn Library.index(edit self, element: Element, is_scoped: Bool) {
+  from element
+
+  if element.get("id") is some(id) {
+    @elements[id] = element
+    if is_scoped { @scoped.add(id) }
+  }
+
+  if svg.kind_of(element) is :animation and ids.fragment(svg.link(element) else "") is some(id) {
+    @animated.add(id)
+  }
+
+  scopes_children = is_scoped or element.attributes.any(each => each.sets_scope())
+  for child in element.children {
+    if child is :element(inner) { @index(inner, scopes_children) }
+  }
+}
+
+// Judges every target that's reached from this element, and finds out whether they ever end.
+fn Library.measure(edit self, element: Element, sheet: Stylesheet) -> Verdict {
+  max_depth dom.max_nesting
+
+  var parts = List<Verdict>()
+  if target_id(element) is some(id) { parts.push(@judge(id, sheet)) }
+  for child in element.children {
+    if child is :element(inner) { parts.push(@measure(inner, sheet)) }
+  }
+
+  endless = parts.first_where(part => part.obstacle is some(:circular | :too_large))
+  if endless is some(verdict) { return verdict }
+  size = 1 + parts.sum(part => part.size)
+  if size > max_copied_elements { Verdict { obstacle: :too_large } } else { Verdict { size } }
+}
+
+fn Library.judge(edit self, id: Str, sheet: Stylesheet) -> Verdict {
+  if @verdicts.get(id) is some(known) { return known }
+  target = @elements.get(id) else return Verdict { obstacle: :missing }
+
+  // Only a reference from inside the target can see this.
+  @verdicts[id] = Verdict { obstacle: :circular }
+  var verdict = @measure(target, sheet)
+  if verdict.obstacle is none {
+    is_animated = ids.defined(target).any((inner, _) => @animated.has(inner))
+    verdict.obstacle = if is_animated or @scoped.has(id) {
+      :unsupported
+    } else {
+      obstacle_in(target, sheet)
+    }
+  }
+
+  @verdicts[id] = verdict
+  verdict
+}
+
+fn obstacle_in(target: Element, sheet: Stylesheet) -> Unresolved? {
+  if svg.kind_of(target) is :symbol and not is_plain_symbol(target, sheet) { return :viewport }
+  duplicate = copy_of(target)
+  if svg.kind_of(duplicate) is not :group | :shape | :text | :image | :use { return :unsupported }
+
+  var is_supported = true
+  duplicate.walk(element => match svg.kind_of(element) {
+    :label | :metadata => {}
+    :unknown | :animation => is_supported = false
+    else => if not features.of(element, sheet).unsupported.is_empty() { is_supported = false }
+  })
+
+  if is_supported { none } else { :unsupported }
+}
+
+// Whether a symbol is drawn just as a group would be. By default, one clips its contents.
+fn is_plain_symbol(symbol: Element, sheet: Stylesheet) -> Bool {
+  declarations = features.css_declarations(symbol, sheet) else return false
+  in_css = declarations.last_where(each => each.name == "overflow")
+  overflows = if in_css is some(overflow) {
+    overflow.value == "visible"
+  } else {
+    symbol.get("overflow") == "visible"
+  }
+
+  overflows
+    and symbol.get("viewBox") is none
+    and symbol.get("transform") is none
+    and features.of(copy_of(symbol), sheet).effects.is_empty()
+}
+
+// A copy has no ids, so references from inside it lead to the original's definitions.
+fn copy_of(target: Element) -> Element {
+  var duplicate = target
+  if svg.kind_of(duplicate) is :symbol { duplicate.rename("g") }
+  duplicate.edit_each(element => {
+    element.remove("id")
+    element.children.retain(child => not (child is :element(inner) and is_only_needed_once(inner)))
+  })
+
+  duplicate
+}
+
+fn is_only_needed_once(element: Element) -> Bool {
+  svg.kind_of(element) is :defs | :symbol | :gradient | :definition
+    or dom.local_name(element.name) == "style"
+}
+
+// The id that a <use> names, or none for any other element.
+fn target_id(element: Element) -> Text? {
+  if svg.kind_of(element) is :use { ids.fragment(try svg.link(element)) } else { none }
+}
+
+pub type Resolution = resolved(Element) | kept(Reason)
+
+pub fn Library.resolve(self, reference: Element) -> Resolution {
+  id = target_id(reference) else return :kept(:unresolved(:missing))
+  verdict = @verdicts.get(id) else return :kept(:unresolved(:missing))
+  if verdict.obstacle is some(obstacle) { return :kept(:unresolved(obstacle)) }
+  [some(x), some(y)] = ["x", "y"].map(name => numbers.parse_length(reference.get(name) else "0"))
+    else return :kept(:unsupported("a position that isn't in user units"))
+
+  var group = reference
+  group.rename("g")
+  group.attributes.retain(
+    each => each.name is not "x" | "y" | "width" | "height" | "href" and not svg.is_for_xlink(each)
+  )
+  if x != 0.0 or y != 0.0 {
+    group.set(
+      "transform",
+      "{reference.get("transform") else ""} translate({numbers.format_list([x, y])})".trim(),
+    )
+  }
+
+  group.children.push(:element(copy_of(@elements.get(id) else panic("only elements are judged"))))
+  :resolved(group)
+}
+
+// Whether some <use> in the original names this id.
+pub fn Library.is_reused(self, id: Str) -> Bool { @verdicts.has(id) }
+
+// Adds each id that's referred to from inside one of these, and so on.
+pub fn Library.with_dependencies(self, take found: Set<Text>) -> Set<Text> {
+  var waiting = found.keys()
+  while waiting.pop() is some(id) {
+    element = @elements.get(id) else continue
+    for next in ids.referenced(element) {
+      if not found.has(next) { waiting.push(next) }
+      found.add(next)
+    }
+  }
+
+  found
+}
