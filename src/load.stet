@@ -15,7 +15,7 @@ pub fn Loader.load_all(self, take nodes: List<Node>) -> List<Item> {
   var items = List<Item>()
   for node in take nodes {
     match take node {
-      :element(element) => items.push(@load(element))
+      :element(element) => if @without_spent(element) is some(needed) { items.push(@load(needed)) }
       :text(text) if text.is_blank() => {}
       other => items.push(:leaf(Look {}, :inert(other)))
     }
@@ -58,4 +58,41 @@ fn Loader.load(self, take element: Element) -> Item {
 
 fn Loader.is_pinned(self, element: Element) -> Bool {
   element.get("id") is some(id) and @pinned.has(id)
+}
+
+// Leaves out the definitions whose every use has been resolved. Those that were never used stay,
+// since another file may refer to them.
+fn Loader.without_spent(self, take element: Element) -> Element? {
+  if svg.kind_of(element) is :defs | :symbol { @pruned(element) } else { element }
+}
+
+fn Loader.pruned(self, take definition: Element) -> Element? {
+  if @is_spent(definition) { return none }
+
+  // A group with an id is a definition in its own right, and has to stay whole.
+  kind = svg.kind_of(definition)
+  is_only_a_holder = kind is :defs or (kind is :group and definition.attributes.is_empty())
+  if not is_only_a_holder or @is_pinned(definition) { return definition }
+
+  var needed = List<Node>()
+  children = replace(edit definition.children, [])
+  for child in take children {
+    match take child {
+      :element(inner) => if @pruned(inner) is some(rest) { needed.push(:element(rest)) }
+      :text(text) if text.is_blank() => {}
+      other => needed.push(other)
+    }
+  }
+
+  if needed.is_empty() { none } else { Element { ..definition, children: needed } }
+}
+
+fn Loader.is_spent(self, definition: Element) -> Bool {
+  id = definition.get("id") else return false
+  var is_spent = @library.is_reused(id)
+  definition.walk(element => {
+    if @is_pinned(element) or dom.local_name(element.name) is "style" | "font" { is_spent = false }
+  })
+
+  is_spent
 }

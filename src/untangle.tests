@@ -163,3 +163,21 @@ test "references can't exhaust the memory or the stack" {
   expect reasons(tower(80, 10))[0] == "it stands for too many elements to copy"
   expect outcome(tower(3000, 1)) fails svg.InvalidDrawing { .. }
 }
+
+test "a definition goes once all its uses are resolved" {
+  glyph = `<defs><g><symbol id="a" overflow="visible"><path d="M0 0"/></symbol></g></defs>`
+  expect drawn(glyph + `<use href="#a" x="1"/><use href="#a" x="2"/>`)
+    == `<path d="M1 0"/><path d="M2 0"/>`
+  expect drawn(tower(3, 2)) == "<path/>".repeat(8)
+}
+
+test "a definition stays if it was never used, or anything in it is still needed" {
+  unused = `<defs><path id="a"/><g id="b"><use href="#a"/></g></defs>`
+  expect drawn(unused + `<use href="#a"/>`) == unused + "<path/>"
+
+  with_paint = `<defs><g id="a"><pattern id="p"/><path fill="url(#p)"/></g></defs>`
+  expect drawn(with_paint + `<use href="#a"/>`) == with_paint + `<path fill="url(#p)"/>`
+
+  with_style = `<defs><g id="a"><style/><path/></g></defs>`
+  expect drawn(with_style + `<use href="#a"/>`) == with_style + "<path/>"
+}
