@@ -1,0 +1,150 @@
+#!/usr/bin/env python3
+"""Untangles random drawings, and checks that librsvg paints each the same before and after.
+
+Its argument, if any, is the number of drawings.
+"""
+import ctypes
+import os
+import random
+import re
+import subprocess
+import sys
+import xml.etree.ElementTree as ElementTree
+
+SIZE = 160
+
+try:
+    rsvg = ctypes.CDLL("librsvg-2.so.2")
+except OSError:
+    with open(os.environ["SKIP_FILE"], "w") as skip:
+        skip.write("librsvg isn't installed")
+    sys.exit(0)
+
+
+def call(name, *arguments):
+    function = getattr(rsvg, name)
+    function.restype = ctypes.c_void_p
+    return ctypes.c_void_p(function(*arguments))
+
+
+def render(source):
+    pixels = ctypes.create_string_buffer(SIZE * SIZE * 4)
+    handle = call("rsvg_handle_new_from_data", source, ctypes.c_size_t(len(source)), None)
+    assert handle, "librsvg can't read the drawing"
+    surface = call("cairo_image_surface_create_for_data", pixels, 0, SIZE, SIZE, SIZE * 4)
+    context = call("cairo_create", surface)
+    viewport = (ctypes.c_double * 4)(0, 0, SIZE, SIZE)
+    call("rsvg_handle_render_document", handle, context, viewport, None)
+    call("cairo_destroy", context)
+    call("cairo_surface_destroy", surface)
+    call("g_object_unref", handle)
+    return pixels.raw
+
+
+def differences(before, after):
+    """Counts the color channels that differ by more than the smoothing of an edge explains."""
+    first, second = render(before), render(after)
+    return 0 if first == second else sum(abs(a - b) > 48 for a, b in zip(first, second))
+
+
+HEAD = """<svg xmlns="http://www.w3.org/2000/svg" viewBox="-80 -80 160 160" {}>
+<style>.warm {{ fill: orange; stroke-width: 3 }} .inked {{ stroke: navy }}</style>
+<defs>
+<linearGradient id="fade"><stop/><stop offset="1" stop-color="pink"/></linearGradient>
+<clipPath id="clip"><circle r="25"/></clipPath>
+<clipPath id="half" clipPathUnits="objectBoundingBox"><rect width=".5" height="1"/></clipPath>
+<marker id="dot"><rect width="3" height="2"/></marker>
+</defs>
+"""
+SHAPES = [
+    'rect x="-9" y="4" width="30" height="17"',
+    'rect x="3" y="-20" width="24" height="14" rx="9"',
+    'circle cx="-12" cy="-7" r="13"',
+    'ellipse cx="8" cy="9" rx="19" ry="8"',
+    'line x1="-20" x2="15" y2="22"',
+    'polyline points="0,0 20,5 -5,25"',
+    'polygon points="0 -20 12 16 -19 -6 19 -6 -12 16"',  # librsvg can't read "0-20" here.
+    'path d="m-20-5h12v-9c5-9 14-9 19 0s9 14 3 19q-6 9-14 4t-12 3z"',
+    'path d="M-5 3a18 9 25 1 0 14-6l4 9A3 4 0 01-9 20z"',
+]
+TRANSFORMS = [
+    "translate(13 -8)", "scale(1.3)", "scale(.7)", "scale(1.4 .8)", "scale(-1 1)", "rotate(90)",
+    "rotate(37 5 9)", "skewX(20)", "matrix(.9 .3 .5 -1 4 2)",
+]
+STYLES = [
+    ("fill", "red"), ("fill", "none"), ("fill", "inherit"), ("fill", "url(#fade)"),
+    ("fill", "currentColor"), ("color", "teal"), ("fill-opacity", ".5"), ("fill-rule", "evenodd"),
+    ("stroke", "blue"), ("stroke", "gold"), ("stroke", "none"), ("stroke-width", "4"),
+    ("stroke-dasharray", "7.3 3.1"), ("stroke-dashoffset", "2.3"), ("stroke-linejoin", "round"),
+    ("stroke-linecap", "square"), ("paint-order", "stroke"),
+]
+RARE_STYLES = [
+    ("opacity", ".6"), ("clip-path", "url(#clip)"), ("clip-path", "url(#half)"),
+    ("display", "none"), ("visibility", "hidden"), ("marker-mid", "url(#dot)"), ("fill", "bogus"),
+    ("stroke-width", ".2em"), ("vector-effect", "non-scaling-stroke"),
+]
+
+
+class Artist:
+    def __init__(self, seed):
+        self.random = random.Random(seed)
+        self.ids = []
+        self.styles = list(STYLES)
+
+    def attributes(self):
+        styles = dict(self.random.sample(self.styles, self.random.randrange(4)))
+        if self.random.random() < 0.15:
+            styles.update([self.random.choice(RARE_STYLES)])
+        if self.random.random() < 0.3:
+            styles = {"style": ";".join(f"{name}:{value}" for name, value in styles.items())}
+        if self.random.random() < 0.15:
+            styles["class"] = self.random.choice(["warm", "inked", "inked warm"])
+        if self.random.random() < 0.6:
+            steps = self.random.sample(TRANSFORMS, self.random.randint(1, 2))
+            styles["transform"] = " ".join(steps)
+        return " ".join(f'{name}="{value}"' for name, value in styles.items())
+
+    def elements(self, depth):
+        return "".join(self.element(depth) for _ in range(self.random.randint(1, 3)))
+
+    def element(self, depth):
+        roll = self.random.random()
+        if roll < 0.04:
+            name = f"tile{len(self.styles)}"
+            self.styles += [("fill", f"url(#{name})")] * 3
+            return f'<pattern id="{name}" width=".5" height=".5"><circle r="6"/></pattern>\n'
+        if roll < 0.1 and depth:
+            return f"<defs>{self.elements(depth - 1)}</defs>\n"
+        attributes = self.attributes()
+        if roll < 0.5 and depth:
+            tag, contents = "g", self.elements(depth - 1)
+        elif roll < 0.65 and self.ids:
+            tag, contents = f'use href="#{self.random.choice(self.ids)}" x="7" y="-4"', ""
+        else:
+            tag, contents = self.random.choice(SHAPES), ""
+        self.ids.append(f"n{len(self.ids)}")
+        return f'<{tag} id="{self.ids[-1]}" {attributes}>{contents}</{tag.split()[0]}>\n'
+
+    def drawing(self):
+        return HEAD.format(self.random.choice(["", 'stroke="gray"'])) + self.elements(4) + "</svg>"
+
+
+def check(source):
+    run = subprocess.run([os.environ["PROGRAM"]], input=source, capture_output=True, check=True)
+    assert differences(source, run.stdout) == 0, "the picture changed"
+
+    elements = list(ElementTree.fromstring(run.stdout).iter())
+    ids = [element.get("id") for element in elements]
+    for name in re.findall(r'(?:url\(|href=")#(\w+)', run.stdout.decode()):
+        assert ids.count(name) == 1, f"#{name} isn't there exactly once"
+    groups = sum(element.tag.endswith("}g") for element in elements)
+    assert run.stderr.count(b": kept <g") == groups, "a group has no reason"
+
+
+if __name__ == "__main__":
+    for seed in range(int(sys.argv[1]) if sys.argv[1:] else 500):
+        source = Artist(seed).drawing()
+        try:
+            check(source.encode())
+        except AssertionError as failure:
+            sys.exit(f"drawing {seed}: {failure}\n{source}")
