@@ -1,3 +1,5 @@
+import ./painter { Step, Tag, Trait }
+
 fn outcome(body: Str) -> Outcome { untangle("<svg>{body}</svg>") }
 
 // The contents of the untangled drawing, on one line.
@@ -180,4 +182,54 @@ test "a definition stays if it was never used, or anything in it is still needed
 
   with_style = `<defs><g id="a"><style/><path/></g></defs>`
   expect drawn(with_style + `<use href="#a"/>`) == with_style + "<path/>"
+}
+
+fn check_against_model(steps: [Step]) {
+  source = painter.drawing(steps)
+  Outcome { drawing, report: summary } = untangle(source)
+  expect painter.painting(drawing) == painter.painting(source)
+  expect summary.kept.size == drawing.count("<g") + drawing.count("<use")
+  for name in ["a", "b", "c"] {
+    if drawing.contains("#{name}") {
+      expect drawing.count("id=\"{name}\"") == min(source.count("id='{name}'"), 1)
+    }
+  }
+}
+
+test "any drawing paints the same, keeps its ids and explains its groups" (steps: List<Step>) {
+  check_against_model(steps)
+}
+
+test "so does each mix of a group, a shape in it and a reference to either" {
+  for outer in Trait.all {
+    for inner in Trait.all {
+      for reused in Trait.all {
+        for target in [painter.Name.a, painter.Name.b] {
+          check_against_model([
+            :open(Tag { id: :a, traits: [outer] }),
+            :shape(Tag { id: :b, traits: [inner] }),
+            :close,
+            :use(target, Tag { id: none, traits: [reused] }),
+          ])
+        }
+      }
+    }
+  }
+}
+
+test "damaged input is refused, or gives a drawing that can be read again" (
+  position: u16,
+  new_byte: u8?,
+) {
+  var input = concat([
+    `<?xml version="1.0"?><!DOCTYPE svg [<!ENTITY e "red">]><svg><style>.a{fill:url(#p)}</style>`,
+    `<g id="g" transform="rotate(3 1 1) scale(2)" style="stroke:&e;;stroke-dasharray:1,2">`,
+    `<path class="a" d="m1 1a3 4 5 016 7c1 2 3 4 5 6z"/><rect width="3" height="2" rx="1"/>`,
+    `<text font-family="'A b'"><![CDATA[a]]>&#233;</text></g><!--c--><use href="#g" x="1"/></svg>`,
+  ])
+
+  at = Int(position) % input.size
+  if new_byte is some(byte) { input[at] = byte } else { input.truncate(at) }
+  drawing = untangle(input).drawing catch _ { return }
+  _ = svg.parse(drawing)
 }
