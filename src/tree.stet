@@ -26,14 +26,47 @@ pub fn Leaf.into_node(take self) -> Node {
   }
 }
 
+// The leaves in painting order. Each has its whole element, with all that's inside it.
+pub spec fn leaves(item: Item) -> List<Leaf> {
+  match item {
+    :leaf(_, leaf) => [leaf]
+    :group(_, _, children) => children.flat_map(child => leaves(child))
+  }
+}
+
+pub spec fn all_leaves(items: [Item]) -> List<Leaf> { items.flat_map(item => leaves(item)) }
+
+pub spec fn is_explained(item: Item) -> Bool {
+  match item {
+    :leaf(_, _) => true
+    :group(_, group, children) => group.kept_because is not none
+      and every child in children { is_explained(child) }
+  }
+}
+
 // Replaces each needless group by its children. `inherited` is the style around the items.
 pub fn dissolve_all(take items: List<Item>, inherited: Style) -> List<Item> {
+  // No shape or intact group is lost, added, opened up or painted out of turn.
+  claim identical(all_leaves(result), all_leaves(old items))
+
+  // Every group that's left, at any depth, has a reason.
+  claim every item in result { is_explained(item) }
+
   var flat = List<Item>()
-  for item in take items { flat.append(dissolve(item, inherited)) }
+  for at, item in take items {
+    invariant identical(all_leaves(flat), all_leaves((old items)[..at]))
+    invariant every each in flat { is_explained(each) }
+
+    flat.append(dissolve(item, inherited))
+  }
+
   flat
 }
 
 fn dissolve(take item: Item, inherited: Style) -> List<Item> {
+  claim identical(all_leaves(result), leaves(old item))
+  claim every each in result { is_explained(each) }
+
   match take item {
     :leaf(own, leaf) => [:leaf(own, leaf)]
     :group(own, group, nested) => {
@@ -47,8 +80,19 @@ fn dissolve(take item: Item, inherited: Style) -> List<Item> {
 }
 
 fn push_down(outer: Look, take children: List<Item>) -> List<Item> {
+  claim identical(all_leaves(result), all_leaves(old children))
+  claim result.size == (old children).size
+  claim every at, child in result { is_explained(child) == is_explained((old children)[at]) }
+
   var pushed = List<Item>()
-  for child in take children { pushed.push(child.inside(outer)) }
+  for done, child in take children {
+    invariant identical(all_leaves(pushed), all_leaves((old children)[..done]))
+    invariant pushed.size == done
+    invariant every at, each in pushed { is_explained(each) == is_explained((old children)[at]) }
+
+    pushed.push(child.inside(outer))
+  }
+
   pushed
 }
 
