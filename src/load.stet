@@ -27,6 +27,15 @@ pub fn Loader.load_all(self, take nodes: List<Node>) -> List<Item> {
 fn Loader.load(self, take element: Element) -> Item {
   max_depth dom.max_nesting
 
+  // A group with an effect or an unsupported feature becomes one leaf, which is never opened.
+  claim if succeeds and svg.kind_of(old element) is :group {
+    found = features.of(old element, @sheet)
+    if found.effects.size + found.unsupported.size > 0 {
+      result is :leaf(_, :whole(kept, _) | :pinned(kept) | :unsupported(kept, _))
+        and identical(kept, old element)
+    }
+  }
+
   kind = svg.kind_of(element)
   if kind is :label | :metadata | :animation { return :leaf(Look {}, :inert(:element(element))) }
   if kind is :unknown | :text_part {

@@ -105,6 +105,11 @@ fn Item.inside(take self, outer: Look) -> Item {
 
 // Why the children can't take on their group's look. `style` is all that they inherit.
 fn reason_to_keep(outer: Look, children: [Item], style: Style) -> Reason? {
+  // A shape that's used from elsewhere is never handed a transform or a style.
+  claim if result is none and not outer.is_plain() {
+    every child in children { child is not :leaf(_, :pinned(_)) }
+  }
+
   for child in children {
     (:leaf(own, _) | :group(own, _, _)) = child
     if outer.transform.times(own.transform).is_extreme() { return :extreme_scale }

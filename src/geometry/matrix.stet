@@ -40,6 +40,11 @@ pub fn Matrix.scale(self) -> F64 { @a.hypot(@b) }
 // Whether it scales every direction alike: it only moves, turns, mirrors and resizes. The tolerance
 // allows for rounding, and no more.
 pub fn Matrix.is_even(self) -> Bool {
+  // No stretch of one axis that anyone could see counts as even.
+  claim if @b == 0.0 and @c == 0.0 and 1e-12 <= @a.abs() <= 1e12 and @d.abs() <= 1e12 and result {
+    0.999999 * @a.abs() <= @d.abs() <= 1.000001 * @a.abs()
+  }
+
   tolerance = 1e-9 * (@a.abs() + @b.abs())
   turns = (@a - @d).abs() <= tolerance and (@b + @c).abs() <= tolerance
   mirrors = (@a + @d).abs() <= tolerance and (@b - @c).abs() <= tolerance

@@ -14,6 +14,11 @@ pub fn Look.inside(self, outer: Look) -> Look {
 }
 
 pub fn cascade(outer: Style, inner: Style) -> Style {
+  // The inner value wins, and any other is inherited.
+  claim every name: Text {
+    result.get(name) == if inner.has(name) { inner.get(name) } else { outer.get(name) }
+  }
+
   var style = copy outer
   for name, value in inner { style[name] = value }
   style
