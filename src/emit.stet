@@ -81,12 +81,14 @@ fn Emitter.dress_definition(self, edit element: Element, take style: Style) {
 }
 
 fn Emitter.dress_shape(self, edit element: Element, take wanted: Look, inherited: Style) {
-  // A shape that can't be read may be measured in ems, so it needs its font too.
+  // These may be measured in ems, so they need their font too.
   geometry = shape.parse(element) else return @dress(edit element, wanted)
-  wanted.style.retain((name, _) => not properties.is_for_text(name))
+  if fold.is_anchored(element, features.of(element, @sheet).effects) {
+    return @dress(edit element, wanted)
+  }
 
+  wanted.style.retain((name, _) => not properties.is_for_text(name))
   if not wanted.transform.is_identity()
-      and not fold.is_anchored(element, features.of(element, @sheet).effects)
       and fold.fold(geometry, wanted.transform, look.cascade(inherited, wanted.style))
         is some(folded) {
     folded.shape.write(edit element)

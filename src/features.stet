@@ -78,7 +78,7 @@ fn role_of(attribute: Attribute, element: Element) -> AttributeRole {
   }
 
   if name is "id" | "class" | "style" | "transform" or name.starts_with("data-") { return :other }
-  if name is "role" | "tabindex" or name.starts_with("aria-") { return :own }
+  if name is "role" | "tabindex" | "pathLength" or name.starts_with("aria-") { return :own }
   if geometry_attributes(element).words().has(name) { :other } else { :property }
 }
 

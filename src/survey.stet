@@ -14,6 +14,7 @@ pub fn survey(document: Document) -> Survey {
   var sheet = Stylesheet(), is_understood = true, has_script = false
   document.root.walk(element => {
     if is_scripted(element) { has_script = true }
+    if element.get("rel") == "stylesheet" { is_understood = false }
     if dom.local_name(element.name) == "style"
         and not (always_applies(element) and sheet.add(element.own_text())) {
       is_understood = false

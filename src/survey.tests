@@ -7,6 +7,7 @@ test "an ordinary root and class rules are supported" {
 test "whatever may depend on the structure rules out every change" {
   source = each(
     `<?xml-stylesheet href="a.css"?><svg/>`,
+    `<svg><link xmlns="http://www.w3.org/1999/xhtml" rel="stylesheet" href="a.css"/></svg>`,
     `<svg><script/></svg>`,
     `<svg><g onclick="go()"/></svg>`,
     `<svg><style>g > path{fill:red}</style></svg>`,

@@ -51,6 +51,18 @@ test "an intact group, text and a gradient's shape take a transform as an attrib
       + `<line stroke="url(#a)" transform="scale(2 2)"/>`
 }
 
+test "so does a shape with anything else that's measured in its old coordinates" {
+  attribute = each(
+    `clip-path="url(#a)"`,
+    `filter="blur(1em)"`,
+    `pathLength="1"`,
+    `xmlns:sodipodi="s" sodipodi:type="star"`,
+  )
+
+  expect drawn("<g transform='scale(2)' font-size='9'><path d='m1 1' {attribute}/></g>")
+    == "<path d=\"m1 1\" {attribute} font-size=\"9\" transform=\"scale(2 2)\"/>"
+}
+
 test "uneven scaling stays outside a stroked shape" {
   body = `<g transform="scale(2,1)" stroke="red"><path id="p" d="m1 1h1"/></g>`
   expect drawn("<g>{body}</g>") == body
