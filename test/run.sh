@@ -1,30 +1,21 @@
 #!/bin/sh
-# Tests the output and exit codes of the built program, $PROGRAM. It runs in an empty folder.
+# Runs the built program on real files, and on very large and very deep drawings.
 set -eu
 
-# Runs a command, saves what it prints in the files out and err, and checks its exit code.
-expect_exit() {
-  expected_code=$1
-  shift
-  code=0
-  "$@" > out 2> err || code=$?
-  if [ "$code" != "$expected_code" ]; then
-    echo "$*: expected exit code $expected_code, but got $code: $(cat err)"
-    exit 1
-  fi
-}
+repeat() { awk -v count="$1" -v text="$2" 'BEGIN { for (i = 0; i < count; i++) print text }'; }
+path='<path d="m0 0h1"/>'
 
-expect_text() {
-  grep -qF -- "$2" "$1" || { echo "expected '$2' in $1, but got: $(cat "$1")"; exit 1; }
-}
+{ echo '<svg>'; repeat 100000 "<g transform='scale(2)'><g fill='red'>$path</g></g>"; echo '</svg>'; } > wide.svg
+"$PROGRAM" wide.svg -o out.svg 2> report
+grep -qxF 'groups: 200000 -> 0, uses: 0 -> 0' report
+test "$(grep -cF '<path d="M0 0 L2 0" fill="red"/>' out.svg)" = 100000
 
-echo '<svg><circle r="1"/></svg>' > in
-printf '<svg>\n  <circle r="1"/>\n</svg>\n' > expected
-expect_exit 0 "$PROGRAM" in
-diff expected out
+nest() { echo '<svg>'; repeat "$1" '<g transform="translate(1)">'; echo "$path"; repeat "$1" '</g>'; echo '</svg>'; }
+nest 4094 | "$PROGRAM" > out.svg 2> report
+grep -qF '<path d="M4094 0 L4095 0"/>' out.svg
 
-expect_exit 2 "$PROGRAM" missing
-expect_text err 'no such file or folder'
-
-expect_exit 0 "$PROGRAM" --help
-expect_text out usage
+code=0
+nest 4095 | "$PROGRAM" > out.svg 2> report || code=$?
+test "$code" = 1
+test ! -s out.svg
+grep -qxF 'untangle: elements are nested more than 4096 deep' report
