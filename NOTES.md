@@ -14,3 +14,22 @@
 4. Uneven scaling is never folded into a stroked shape.
 5. Every identifier that's still referenced is still there, exactly once.
 6. Every group that's kept is reported, with the reason.
+
+## Other rules
+- A drawing is taken to stand alone, so a web page's CSS or links into it aren't allowed for.
+- A dissolved group's or resolved `<use>`'s id, class, `data-` attributes and editor's notes go
+  with it. So layers are dissolved too. Shapes keep their ids, and copies have none.
+- If a referenced id is repeated, only the first element keeps it, with a warning. Repeated ids that
+  nothing refers to are left, and so is a reference to a missing id, with a warning.
+- A definition is removed once all its uses are resolved, and so is an empty `<defs>`. One that was
+  never used stays.
+- A rectangle or an ellipse that's tilted or skewed becomes a path.
+- A shape also keeps its transform as an attribute if it's malformed, isn't measured in user units,
+  is one that Inkscape redraws, or has dashes, square dots or a nearly closed arc that could shift.
+- A style value that's invalid or relative, such as `2em`, counts as unsupported. So does a
+  transform that flattens the drawing, or has a number beyond 1e12.
+- Rewritten numbers have 12 significant digits. Input may be UTF-8, UTF-16 or Latin-1, and output is
+  reindented UTF-8. The report's line numbers are the original's.
+- A `<use>` that stands for over 100,000 elements is kept. Nesting deeper than 4,096, counting
+  references, is refused, and so is a DOCTYPE that declares anything but plain-text entities.
+- `--out` may not be the input file.
