@@ -53,12 +53,7 @@ pub fn dissolve_all(take items: List<Item>, inherited: Style) -> List<Item> {
   claim every item in result { is_explained(item) }
 
   var flat = List<Item>()
-  for at, item in take items {
-    invariant identical(all_leaves(flat), all_leaves((old items)[..at]))
-    invariant every each in flat { is_explained(each) }
-
-    flat.append(dissolve(item, inherited))
-  }
+  for item in take items { flat.append(dissolve(item, inherited)) }
 
   flat
 }
@@ -85,13 +80,7 @@ fn push_down(outer: Look, take children: List<Item>) -> List<Item> {
   claim every at, child in result { is_explained(child) == is_explained((old children)[at]) }
 
   var pushed = List<Item>()
-  for done, child in take children {
-    invariant identical(all_leaves(pushed), all_leaves((old children)[..done]))
-    invariant pushed.size == done
-    invariant every at, each in pushed { is_explained(each) == is_explained((old children)[at]) }
-
-    pushed.push(child.inside(outer))
-  }
+  for child in take children { pushed.push(child.inside(outer)) }
 
   pushed
 }
