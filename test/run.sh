@@ -5,12 +5,23 @@ set -eu
 repeat() { awk -v count="$1" -v text="$2" 'BEGIN { for (i = 0; i < count; i++) print text }'; }
 path='<path d="m0 0h1"/>'
 
-{ echo '<svg>'; repeat 100000 "<g transform='scale(2)'><g fill='red'>$path</g></g>"; echo '</svg>'; } > wide.svg
+{
+  echo '<svg>'
+  repeat 100000 "<g transform='scale(2)'><g fill='red'>$path</g></g>"
+  echo '</svg>'
+} > wide.svg
 "$PROGRAM" wide.svg -o out.svg 2> report
 grep -qxF 'groups: 200000 -> 0, uses: 0 -> 0' report
 test "$(grep -cF '<path d="M0 0 L2 0" fill="red"/>' out.svg)" = 100000
 
-nest() { echo '<svg>'; repeat "$1" '<g transform="translate(1)">'; echo "$path"; repeat "$1" '</g>'; echo '</svg>'; }
+nest() {
+  echo '<svg>'
+  repeat "$1" '<g transform="translate(1)">'
+  echo "$path"
+  repeat "$1" '</g>'
+  echo '</svg>'
+}
+
 nest 4094 | "$PROGRAM" > out.svg 2> report
 grep -qF '<path d="M4094 0 L4095 0"/>' out.svg
 
