@@ -1,4 +1,6 @@
 // Affine transforms, and the `transform` attribute.
+part proofs/matrix
+
 import scan
 import ./numbers
 
@@ -45,10 +47,27 @@ pub fn Matrix.is_even(self) -> Bool {
     0.999999 * @a.abs() <= @d.abs() <= 1.000001 * @a.abs()
   }
 
+  // Nor does a skew, or a stretch in any other direction.
+  claim if result and 1e-12 <= @a.abs() + @b.abs() <= 1e13 { keeps_squares(@a, @b, @c, @d) } by {
+    even_keeps_squares(@a, @b, @c, @d)
+  }
+
+  // Whatever only moves, turns, mirrors and resizes is even.
+  claim if @a.abs() + @b.abs() <= 1e13 and ((@c == -@b and @d == @a) or (@c == @b and @d == -@a)) {
+    result
+  }
+
   tolerance = 1e-9 * (@a.abs() + @b.abs())
   turns = (@a - @d).abs() <= tolerance and (@b + @c).abs() <= tolerance
   mirrors = (@a + @d).abs() <= tolerance and (@b - @c).abs() <= tolerance
   turns or mirrors
+}
+
+// Whether the sides (a, b) and (c, d) make a square, to a millionth: they're equally long, and at
+// right angles.
+spec fn keeps_squares(a: F64, b: F64, c: F64, d: F64) -> Bool {
+  area = a * a + b * b
+  (c * c + d * d - area).abs() <= 1e-6 * area and (a * c + b * d).abs() <= 1e-6 * area
 }
 
 // Whether it leaves the sides of a rectangle parallel to the axes.
