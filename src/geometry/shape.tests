@@ -1,3 +1,6 @@
+import arrays
+import /src/model/figures { Figure }
+import /src/model/outline
 import /src/xml/reader
 import /src/xml/writer
 
@@ -38,4 +41,37 @@ test "a shape that's empty, malformed or in other units isn't read" {
   )
 
   expect moved(source, "scale(2)") is none
+}
+
+fn outline_of(source: Str) -> outline.Outline {
+  viewport = outline.Spot { x: 100.0, y: 100.0 }
+  outline.of(reader.parse(source).root, viewport) else panic("the test's element isn't a shape")
+}
+
+fn check_outline(figure: Figure, entries: [F64; 6]) {
+  source = "<{figure.tag}/>"
+  expected = outline_of(source).transformed(entries)
+  rewritten = moved(source, "matrix({entries.map(entry => "{entry}").join(" ")})")
+  actual = outline_of(rewritten else panic("each of these shapes can be rewritten"))
+  expect actual.closed_parts == expected.closed_parts
+  if figures.has_no_start(figure.tag) {
+    expect outline.are_near(expected.moments(), actual.moments(), outline.rounding)
+  } else {
+    expect outline.are_near(expected.coordinates(), actual.coordinates(), outline.rounding)
+  }
+}
+
+test "a rewritten shape runs where its transform put it" (figure: Figure, sixteenths: [i8; 6]) {
+  [a, b, c, d, e, f] = arrays.map(sixteenths, each => F64(each) / 16.0)
+  if a * d != b * c { check_outline(figure, [a, b, c, d, e, f]) }
+}
+
+test "so does each one that's turned, mirrored, stretched or skewed in each way" {
+  entries = [-2.0, -1.0, 0.0, 1.0, 2.0]
+  for figure in Figure.all {
+    for at in 0..625 {
+      [a, b, c, d] = arrays.map([1, 5, 25, 125], unit => entries[at / unit % 5])
+      if a * d != b * c { check_outline(figure, [a, b, c, d, 3.0, -7.0]) }
+    }
+  }
 }
