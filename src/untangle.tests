@@ -1,4 +1,5 @@
-import ./painter { Step, Tag, Trait }
+import ./model/painter
+import ./model/steps as triangles { Name, Step, Tag, Trait }
 
 fn outcome(body: Str) -> Outcome { untangle("<svg>{body}</svg>") }
 
@@ -197,7 +198,7 @@ test "a definition stays if it was never used, or anything in it is still needed
 }
 
 fn check_against_model(steps: [Step]) {
-  source = painter.drawing(steps)
+  source = triangles.drawing(steps)
   Outcome { drawing, report: summary } = untangle(source)
   expect painter.painting(drawing) == painter.painting(source)
   expect summary.kept.size == drawing.count("<g") + drawing.count("<use")
@@ -216,7 +217,7 @@ test "so does each mix of a group, a shape in it and a reference to either" {
   for outer in Trait.all {
     for inner in Trait.all {
       for reused in Trait.all {
-        for target in [painter.Name.a, painter.Name.b] {
+        for target in [Name.a, Name.b] {
           check_against_model([
             :open(Tag { id: :a, traits: [outer] }),
             :shape(Tag { id: :b, traits: [inner] }),
