@@ -1,3 +1,5 @@
+import ./model/artist
+import ./model/outline
 import ./model/painter
 import ./model/steps as triangles { Name, Step, Tag, Trait }
 
@@ -229,6 +231,19 @@ test "so does each mix of a group, a shape in it and a reference to either" {
     }
   }
 }
+
+fn check_painting(source: Str) {
+  Outcome { drawing, report: summary } = untangle(source)
+  (before, after) = (painter.painting(source), painter.painting(drawing))
+  expect painter.difference(before, after, outline.rounding) is none
+  expect summary.kept.size == drawing.count("<g") + drawing.count("<use")
+}
+
+test "a drawing with every kind of shape, style and definition paints the same" (seed: u32) {
+  check_painting(artist.drawing(seed))
+}
+
+test "so do a thousand that are always tried" { check_painting(artist.drawing(each(0..1000))) }
 
 test "damaged input is refused, or gives a drawing that can be read again" (
   position: u16,

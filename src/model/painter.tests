@@ -9,8 +9,14 @@ import ./pen { Pen, Properties }
 // One thing that's painted, or the start or end of a layer. Each list of numbers has its own unit.
 pub data Mark { words: Text, numbers: List<List<F64>> = [] }
 
-// `open` has the links that are being followed, so that a circle of them ends.
-data Canvas { root: read Element, sheet: Text, open: List<Text> = [], marks: List<Mark> = [] }
+// It keeps the links that are being followed, so that a circle of them ends.
+data Canvas {
+  root: read Element,
+  sheet: Text,
+  open_uses: List<Text> = [],
+  open_definitions: List<Text> = [],
+  marks: List<Mark> = [],
+}
 
 // Describes all that's painted, in order.
 pub fn painting(source: Str) -> List<Mark> {
@@ -127,8 +133,9 @@ fn Canvas.paint_definition(edit self, value: Str, user: Pen) {
   @marks.push(Mark { words: value, numbers: user.place() })
   link = value.trim_prefix("url(").trim_suffix(")")
   (definition, around) = @find(@root, link, Pen {}) else return
-  if @open.has(link) { return }
-  @open.push(link)
+  if @open_definitions.has(link) { return }
+  @open_definitions.push(link)
+  outer_uses = replace(edit @open_uses, [])
   if definition.name == "linearGradient" {
     reach = around.length(definition.get("x2") else "100%")
     @marks.push(Mark { words: around.style.get("color") else "black", numbers: [[reach]] })
@@ -137,7 +144,8 @@ fn Canvas.paint_definition(edit self, value: Str, user: Pen) {
     @paint_children(definition, Pen { ..around, matrix: pen.identity, viewport: user.viewport })
   }
 
-  _ = @open.pop()
+  @open_uses = outer_uses
+  _ = @open_definitions.pop()
 }
 
 fn Canvas.paint_use(edit self, element: Element, outer: Pen) {
@@ -148,8 +156,8 @@ fn Canvas.paint_use(edit self, element: Element, outer: Pen) {
     y: outline.length(element.get("height") else "100%", outer.viewport.y),
   }
 
-  if @open.has(link) or size.x == 0.0 or size.y == 0.0 { return }
-  @open.push(link)
+  if @open_uses.has(link) or size.x == 0.0 or size.y == 0.0 { return }
+  @open_uses.push(link)
   corner = outline.spot(element, "x", "y", outer.viewport)
   inner = outer.transformed([1.0, 0.0, 0.0, 1.0, corner.x, corner.y])
   if target.name == "symbol" {
@@ -158,7 +166,7 @@ fn Canvas.paint_use(edit self, element: Element, outer: Pen) {
     @paint(target, inner)
   }
 
-  _ = @open.pop()
+  _ = @open_uses.pop()
 }
 
 fn Canvas.paint_symbol(edit self, symbol: Element, outer: Pen) {
