@@ -30,6 +30,8 @@
   transform that flattens the drawing, or has a number beyond 1e12.
 - Rewritten numbers have 12 significant digits. Input may be UTF-8, UTF-16 or Latin-1, and output is
   reindented UTF-8. The report's line numbers are the original's.
+- A `<use>` is kept if its width or height isn't above zero, or if it gives a symbol any size but
+  100%.
 - A `<use>` that stands for over 100,000 elements is kept. Nesting deeper than 4,096, counting
   references, is refused, and so is a DOCTYPE that declares anything but plain-text entities.
 - `--out` may not be the input file.

@@ -148,6 +148,8 @@ pub fn Library.resolve(self, reference: Element) -> Resolution {
   id = target_id(reference) else return :kept(:unresolved(:missing))
   verdict = @verdicts.get(id) else return :kept(:unresolved(:missing))
   if verdict.obstacle is some(obstacle) { return :kept(:unresolved(obstacle)) }
+  target = @elements.get(id) else panic("only elements are judged")
+  if obstacle_in_size(reference, target) is some(obstacle) { return :kept(:unresolved(obstacle)) }
   [some(x), some(y)] = ["x", "y"].map(name => numbers.parse_length(reference.get(name) else "0"))
     else return :kept(:unsupported("a position that isn't in user units"))
 
@@ -163,8 +165,22 @@ pub fn Library.resolve(self, reference: Element) -> Resolution {
     )
   }
 
-  group.children.push(:element(copy_of(@elements.get(id) else panic("only elements are judged"))))
+  group.children.push(:element(copy_of(target)))
   :resolved(group)
+}
+
+const unit_letters = ascii_set_where(c => c.is_letter() or c == '%')
+
+// A size of zero turns a <use> off, and any other is what a symbol's percentages refer to.
+fn obstacle_in_size(reference: Element, target: Element) -> Unresolved? {
+  for name in ["width", "height"] {
+    size = (reference.get(name) else continue).trim()
+    if size is "100%" | "auto" { continue }
+    if (numbers.parse(size.trim_chars(unit_letters)) else 0.0) <= 0.0 { return :no_size }
+    if svg.kind_of(target) is :symbol { return :viewport }
+  }
+
+  none
 }
 
 // Whether some <use> in the original names this id.

@@ -166,6 +166,25 @@ test "a reference that can't be resolved stays, and is reported" {
   expect drawn(body) == body and reasons(body)[0] == reason
 }
 
+test "a reference whose size hides its target stays" {
+  size = each(`width="0"`, `height="0.0%"`, `width="9" height="-1"`, `width=""`)
+  body = "<path id=\"a\"/><use href=\"#a\" {size}/>"
+  expect drawn(body) == body and reasons(body) == ["its width or height may hide its target"]
+}
+
+test "so does one whose size is what a symbol's percentages refer to" {
+  body = `<symbol id="a" overflow="visible"><rect width="50%"/></symbol><use href="#a" width="9"/>`
+  expect drawn(body) == body
+  expect reasons(body) == ["its target is a symbol that may clip or resize its contents"]
+}
+
+test "any other size changes nothing" {
+  size = each(`width="100%" height="100%"`, `width="auto"`)
+  expect drawn("<symbol id='a' overflow='visible'><path/></symbol><use href='#a' {size}/>")
+    == "<path/>"
+  expect drawn("<defs><path id='a'/></defs><use href='#a' width='9' height='2mm'/>") == "<path/>"
+}
+
 // Definitions in which each level uses the one below several times, and a use of the top one.
 fn tower(levels: Int, uses_per_level: Int) -> Text {
   var body = `<defs><path id="n0"/>`

@@ -72,7 +72,15 @@ const symbols: List<Text> = [
   "",
 ]
 
-const sizes: List<Text> = ["", "", ""]
+const sizes: List<Text> = [
+  "",
+  "",
+  "",
+  `width="100%" height="100%"`,
+  `width="30" height="20"`,
+  `height="50%"`,
+  `width="0"`,
+]
 
 // Elements that the program never rewrites, though it may move them.
 const fixed_figures: List<Text> = [
