@@ -88,6 +88,11 @@ test "definitions keep what they inherited, and take no transform" {
     == `<mask x="1" fill="red" color="tan"/><linearGradient color="tan"/>`
 }
 
+test "a gradient keeps the font that its ems refer to" {
+  expect drawn(`<g font-size="9"><linearGradient x2="1em"/></g>`)
+    == `<linearGradient x2="1em" font-size="9"/>`
+}
+
 test "what's referenced from elsewhere doesn't change" {
   clip = `<clipPath><use href="#a"/></clipPath>`
   shape = `<g transform="scale(2)"><path id="a" d="m1 1h1"/></g>` + clip

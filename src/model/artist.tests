@@ -58,6 +58,7 @@ const rare_styles: List<Text> = [
 // Each kind of definition, its attributes, and a property that refers to it.
 const definitions: List<(Text, Text, Text)> = [
   ("linearGradient", "", "fill"),
+  ("linearGradient", `gradientUnits="userSpaceOnUse" x2="2em"`, "stroke"),
   ("pattern", "", "stroke"),
   ("marker", "", "marker-mid"),
   ("clipPath", "", "clip-path"),

@@ -97,8 +97,10 @@ pub fn is_for_text(name: Str) -> Bool {
   name.starts_with("font-") or name.starts_with("text-") or name.ends_with("-spacing")
 }
 
-// Whether an inherited property matters to a gradient.
-pub fn is_for_gradients(name: Str) -> Bool { name is "color" | "color-interpolation" }
+// Whether an inherited property matters to a gradient, which may be measured in ems.
+pub fn is_for_gradients(name: Str) -> Bool {
+  name is "color" | "color-interpolation" or name.starts_with("font-")
+}
 
 fn is_paint(value: Str) -> Bool {
   if after_url(value) is some(fallback) {
