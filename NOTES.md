@@ -26,8 +26,9 @@
 - A rectangle or an ellipse that's tilted or skewed becomes a path.
 - A shape also keeps its transform as an attribute if it's malformed, isn't measured in user units,
   is one that Inkscape redraws, or has dashes, square dots or a nearly closed arc that could shift.
-- A style value that's invalid or relative, such as `2em`, counts as unsupported. So does a
-  transform that flattens the drawing, or has a number beyond 1e12.
+- A style value that's invalid, is relative, such as `2em`, or has `!`, a brace or a CSS escape in
+  it counts as unsupported. So does a transform that flattens the drawing, or has a number beyond
+  1e12.
 - Rewritten numbers have 12 significant digits. Input may be UTF-8, UTF-16 or Latin-1, and output is
   reindented UTF-8. The report's line numbers are the original's.
 - A `<use>` is kept if its width or height isn't above zero, or if it gives a symbol any size but

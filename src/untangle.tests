@@ -83,6 +83,14 @@ test "classes are followed, and overridden where a stroke is scaled" {
   ) == sheet + `<path class="b" d="M0 0 L2 0" fill="red" style="stroke-width:6"/><g class="c"/>`
 }
 
+test "a value that a style attribute couldn't hold isn't moved" {
+  attribute =
+    each(`font-family="'Yahoo!'"`, `fill="url(#a!)"`, `fill="url(#a/*)"`, `fill="url(#a')"`)
+  child = `<text style="font-family:inherit;fill:inherit;stroke:inherit"/>`
+  body = "<g {attribute} stroke=\"red\">{child}</g>"
+  expect drawn(body) == body
+}
+
 test "definitions keep what they inherited, and take no transform" {
   expect drawn(`<g transform="scale(2)" fill="red" color="tan"><mask x="1"/><linearGradient/></g>`)
     == `<mask x="1" fill="red" color="tan"/><linearGradient color="tan"/>`

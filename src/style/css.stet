@@ -22,6 +22,14 @@ pub fn format(declarations: [Declaration]) -> Text {
   declarations.map(each => "{each.name}:{each.value}").join(";")
 }
 
+const punctuation = ascii_set(`!\{}();"'/`)
+
+// Whether a value would be read back unchanged from among other declarations.
+pub fn can_hold(value: Str) -> Bool {
+  value.find_in(punctuation) is none
+    or (parse_declarations("a:{value};b:c") is some([first, _]) and first.value == value)
+}
+
 pub type Stylesheet { rules: List<List<Declaration>>, rules_by_class: Map<Text, List<Int>> }
 
 pub fn Stylesheet.new() -> Stylesheet { Stylesheet { rules: [], rules_by_class: Map() } }

@@ -25,7 +25,9 @@ pub fn meaning(name: Str, value: Str) -> Meaning {
   // A renderer passes over an invalid value and inherits the parent's, and a relative one would be
   // applied twice. So only values that are known to be valid and absolute are supported.
   if is_valid_inherited(name, value) is some(is_valid) {
-    return if is_valid or value == "inherit" { :inherited } else { :unsupported }
+    // It may have to go in a child's style attribute.
+    is_movable = is_valid and css.can_hold(value)
+    return if is_movable or value == "inherit" { :inherited } else { :unsupported }
   }
 
   // These would come from another parent once the group had gone.
