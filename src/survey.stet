@@ -1,5 +1,6 @@
 // Looks over a whole drawing for its stylesheet, and for anything that rules out every change.
 import ./features
+import ./ids
 import ./style/css { Stylesheet }
 import ./svg
 import ./xml/dom { Document, Element }
@@ -11,9 +12,10 @@ pub fn survey(document: Document) -> Survey {
     return :unsupported("an external stylesheet")
   }
 
-  var sheet = Stylesheet(), is_understood = true, has_script = false
+  var sheet = Stylesheet(), is_understood = true, has_script = false, is_animated = false
   document.root.walk(element => {
     if is_scripted(element) { has_script = true }
+    if animates(element, document.root) { is_animated = true }
     if element.get("rel") == "stylesheet" { is_understood = false }
     if dom.local_name(element.name) == "style"
         and not (always_applies(element) and sheet.add(element.own_text())) {
@@ -22,6 +24,10 @@ pub fn survey(document: Document) -> Survey {
   })
 
   if has_script { return :unsupported("a script") }
+  if is_animated {
+    return :unsupported("an unsupported feature on its root (animation)")
+  }
+
   if not is_understood {
     return :unsupported("a stylesheet with more than plain class rules")
   }
@@ -36,6 +42,13 @@ pub fn survey(document: Document) -> Survey {
 fn is_scripted(element: Element) -> Bool {
   dom.local_name(element.name) == "script"
     or element.attributes.any(each => each.name.starts_with("on"))
+}
+
+// An animation of the root could give a stroke to shapes that were taken to have none.
+fn animates(element: Element, root: Element) -> Bool {
+  svg.kind_of(element) is :animation
+    and ids.fragment(svg.link(element) else "") is some(id)
+    and root.get("id") == id
 }
 
 fn always_applies(style: Element) -> Bool {

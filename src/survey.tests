@@ -14,6 +14,7 @@ test "whatever may depend on the structure rules out every change" {
     `<svg><style media="print">.a{fill:red}</style></svg>`,
     `<svg stroke-width="1em"/>`,
     `<svg><set attributeName="stroke" to="red"/></svg>`,
+    `<svg id="a"><g><set href="#a" attributeName="stroke" to="red"/></g></svg>`,
   )
 
   expect survey(svg.parse(source)) is :unsupported(_)
