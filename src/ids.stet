@@ -1,4 +1,6 @@
 // Identifiers, and the references to them.
+import scan
+import ./style/css
 import ./svg
 import ./xml/dom { Attribute, Element }
 
@@ -29,15 +31,23 @@ pub fn fragment(link: Str) -> Text? {
   id.percent_decode() else id
 }
 
+// SVG 1.1 also has "#xpointer(id('star'))" and "#svgView(viewTarget(star))". Few viewers follow
+// them, so they keep their targets but are never resolved.
+fn in_pointer(pointer: Str) -> Text? {
+  rest = try (pointer.strip_prefix("xpointer(id(") else pointer.cut_text("viewTarget(").1)
+  rest.cut(')').0.trim_chars(ascii_set("\"'"))
+}
+
 fn named_by(attribute: Attribute, element: Element) -> List<Text> {
   value = attribute.value
   if svg.is_link(attribute) {
-    return if fragment(value) is some(id) { [id] } else { [] }
+    return if fragment(value) is some(id) { [in_pointer(id) else id] } else { [] }
   }
 
   match dom.local_name(attribute.name) {
     "aria-labelledby" | "aria-describedby" | "aria-details" | "aria-controls" | "aria-owns"
-      | "aria-flowto" => value.words().map(id => "{id}")
+      | "aria-flowto" | "aria-activedescendant" | "aria-errormessage" | "viewTarget" =>
+        value.words().map(id => "{id}")
     "begin" | "end" if svg.kind_of(element) is :animation =>
       value.split(';').filter_map(named_in_timing)
     "from" | "to" | "values" if element.get("attributeName")?.ends_with("href") == true =>
@@ -49,23 +59,20 @@ fn named_by(attribute: Attribute, element: Element) -> List<Text> {
   }
 }
 
-// A time such as "button.click + 0.5s" names an element, and "0.5s" doesn't.
+// A time such as "button.click + 0.5s" names an element, and "0.5s" doesn't. A backslash keeps a
+// dot or a hyphen in the id.
 fn named_in_timing(timing: Str) -> Text? {
-  (id, event) = timing.trim().cut('.')
-  if (try event).get(0)?.is_letter() == true { id } else { none }
-}
-
-fn named_in_urls(css: Str) -> List<Text> {
-  var found = List<Text>()
-  pieces = css.split('(').list()
-  for at in 1..pieces.size {
-    if not pieces[at - 1].last_bytes(3).equals_no_case_ascii("url") { continue }
-    link = pieces[at].cut(')').0.trim().trim_chars(ascii_set("\"'"))
-    if fragment(link) is some(id) { found.push(id) }
+  var input = scan.new(timing.trim()), id = ""
+  loop {
+    id.add(input.eat_until_one_of(ascii_set(`.\`)))
+    if not input.eat(`\`) { break }
+    id.push_char(try input.next())
   }
 
-  found
+  if input.eat(".") and (try input.peek_byte()).is_letter() { id } else { none }
 }
+
+fn named_in_urls(source: Str) -> List<Text> { css.urls(source).filter_map(link => fragment(link)) }
 
 // A reference leads to the first element that has the id, so this takes it off the later ones.
 // Returns the ids that were repeated.

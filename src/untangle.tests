@@ -1,4 +1,5 @@
 import ./model/artist
+import ./model/links
 import ./model/outline
 import ./model/painter
 import ./model/steps as triangles { Name, Step, Tag, Trait }
@@ -142,6 +143,24 @@ test "repeated and missing ids are reported" {
     "warning: #b is referenced, but the original has no such id",
     "groups: 0 -> 0, uses: 0 -> 0",
   ]
+}
+
+// The reference comes in a group that's dissolved, and each target has a namesake.
+fn check_reference(reference: Str, id: Str) {
+  for target in links.targets(id) {
+    expect not drawn(target).contains("id=\"{id}\"")
+    Outcome { drawing, report: summary } = outcome("<g>{reference}</g>{target}<path id='{id}'/>")
+    expect drawing.count("id=\"{id}\"") == 1
+    expect summary.repeated_ids.keys() == ["{id}"] and summary.dangling_ids.is_empty()
+  }
+}
+
+test "each form of reference keeps its target, exactly once" {
+  check_reference(links.to_plain_id[each(0..links.to_plain_id.size)], "n1")
+}
+
+test "so does one that has to quote or escape the id" {
+  check_reference(links.to_odd_id[each(0..links.to_odd_id.size)], "n1.(é")
 }
 
 test "an id can't add a line to the report" {

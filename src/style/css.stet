@@ -1,5 +1,6 @@
 // The CSS that exporters write: style attributes, and stylesheets whose rules each name a class.
 // Any other selector could match differently once the groups have gone.
+import scan { Scanner }
 import html/css_syntax
 
 pub data Declaration { name: Text, value: Text }
@@ -67,6 +68,48 @@ pub fn is_identifier(text: Str) -> Bool {
   text.trim_prefix("-").get(0) is some(first)
     and not first.is_digit()
     and text.bytes.all(c => css_syntax.is_ident_byte(c))
+}
+
+// The link in each url(), without its quotes and escapes. It looks in comments and strings too.
+pub fn urls(source: Str) -> List<Text> {
+  var links = List<Text>(), rest = source
+  while rest.cut('(') is (before, some(after)) {
+    if before.last_bytes(3).equals_no_case_ascii("url") { links.push(leading_link(after)) }
+    rest = after
+  }
+
+  links
+}
+
+fn leading_link(source: Str) -> Text {
+  var input = scan.new(source.trim_start()), link = ""
+  stops = if input.eat("\"") {
+    ascii_set(`"\`)
+  } else if input.eat("'") {
+    ascii_set(`'\`)
+  } else {
+    ascii_set(`()\`)
+  }
+
+  loop {
+    link.add(input.eat_until_one_of(stops))
+    if not input.eat(`\`) { return link }
+    link.push_char(escaped(edit input) else return link)
+  }
+}
+
+// A backslash is followed by the character itself, or by its code and an optional space.
+fn escaped(edit input: Scanner) -> Char? {
+  var code: u32 = 0, digits = 0
+  while digits < 6 and input.peek_byte()?.to_digit(16) is some(digit) {
+    code = code * 16 + u32(digit)
+    digits += 1
+    _ = input.next()
+  }
+
+  if digits == 0 { return input.next() }
+  if input.peek_byte()?.is_space() == true { _ = input.next() }
+  Char.of(code)
 }
 
 test "declarations are split outside strings and brackets" {
