@@ -6,6 +6,8 @@
   may take on the transform and styles of dissolved groups around it.
 - **May uneven scaling move to a stroked shape's `transform` attribute?** That would look the same,
   but it could be called folding, so the group that has the scaling is kept instead.
+- **What if a repeated id is both linked to and styled by a `#id` rule?** Rules 1 and 5 then
+  disagree. The id is made unique, with a warning, so the later elements lose that rule's style.
 
 ## Rules that must always hold
 1. The drawing looks the same as it did.
@@ -21,6 +23,8 @@
   with it. So layers are dissolved too. Shapes keep their ids, and copies have none.
 - If a referenced id is repeated, only the first element keeps it, with a warning. Repeated ids that
   nothing refers to are left, and so is a reference to a missing id, with a warning.
+- An id that follows a `#` in any attribute or stylesheet is kept, in case that's a reference, unless
+  it could be a color.
 - A definition is removed once all its uses are resolved, and so is an empty `<defs>`. One that was
   never used stays.
 - A rectangle or an ellipse that's tilted or skewed becomes a path.

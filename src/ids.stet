@@ -74,6 +74,28 @@ fn named_in_timing(timing: Str) -> Text? {
 
 fn named_in_urls(source: Str) -> List<Text> { css.urls(source).filter_map(link => fragment(link)) }
 
+const ends_mention = ascii_set(" \t\r\n\"'(),;\{\}")
+
+// Each word that follows a # at or below `root`, unless it could be a color. This is a second way
+// to find references. It knows none of their forms, so that it doesn't miss the same ones.
+pub fn mentioned(root: Element) -> Set<Text> {
+  var found = Set<Text>()
+  root.walk(element => {
+    for attribute in element.attributes { add_mentions(edit found, attribute.value) }
+    if dom.local_name(element.name) == "style" { add_mentions(edit found, element.own_text()) }
+  })
+
+  found
+}
+
+fn add_mentions(edit found: Set<Text>, text: Str) {
+  for piece in (text.cut('#').1 else return).split('#') {
+    word = piece.first_bytes(piece.find_in(ends_mention) else piece.size)
+    is_color = word.size is 3 | 4 | 6 | 8 and word.bytes.all(c => c.to_digit(16) is not none)
+    if not is_color { found.add(word) }
+  }
+}
+
 // A reference leads to the first element that has the id, so this takes it off the later ones.
 // Returns the ids that were repeated.
 pub fn make_unique(edit root: Element) -> Set<Text> {
@@ -97,4 +119,10 @@ pub fn make_unique(edit root: Element) -> Set<Text> {
 pub fn are_sound(root: Element, dangling: Set<Text>) -> Bool {
   counts = defined(root)
   referenced(root).all(id => dangling.has(id) or counts.get(id) == 1)
+}
+
+// Whether each id that's mentioned is still there, if it was one of the `original` ids.
+pub fn keeps_mentioned(root: Element, original: Set<Text>) -> Bool {
+  needed = mentioned(root).intersection(original)
+  needed.is_empty() or Set.of(defined(root).keys()).has_all(needed)
 }

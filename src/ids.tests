@@ -29,3 +29,9 @@ test "a reference may lead nowhere only if it always did" {
   root = drawing(`<use href="#a"/>`)
   expect not are_sound(root, Set()) and are_sound(root, referenced(root))
 }
+
+test "a mention may lead nowhere only if it always did" {
+  original: Set<Text> = Set.of(["a"])
+  expect not keeps_mentioned(drawing(`<path data-next="#a"/>`), original)
+  expect keeps_mentioned(drawing(`<path id="a" data-next="#a #b"/>`), original)
+}

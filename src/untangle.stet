@@ -17,11 +17,12 @@ pub fn untangle(input: [u8]) -> Outcome {
   var document = svg.parse(input)
   before = Census.of(document.root)
   repeated_ids = ids.make_unique(edit document.root)
-  dangling_ids = ids.referenced(document.root).difference(Set.of(ids.defined(document.root).keys()))
+  original_ids = Set.of(ids.defined(document.root).keys())
+  dangling_ids = ids.referenced(document.root).difference(original_ids)
 
   kept = match survey.survey(document) {
     :supported(sheet) => {
-      (children, entries) = simplify(document.root, sheet) catch TooDeep(_) {
+      (children, entries) = simplify(document.root, sheet, original_ids) catch TooDeep(_) {
         fail svg.InvalidDrawing {
           message: "groups and references are nested more than {dom.max_nesting} deep",
         }
@@ -33,7 +34,8 @@ pub fn untangle(input: [u8]) -> Outcome {
     :unsupported(feature) => report.kept_inside(document.root, :whole_drawing(feature))
   }
 
-  if not ids.are_sound(document.root, dangling_ids) {
+  if not ids.are_sound(document.root, dangling_ids)
+      or not ids.keeps_mentioned(document.root, original_ids) {
     panic("a referenced id was lost or repeated")
   }
 
@@ -46,7 +48,7 @@ pub fn untangle(input: [u8]) -> Outcome {
 
 // What's still referenced has to be left alone, but which references remain depends on what's left
 // alone. So this hopes that every <use> is resolved, and starts again if it finds that one isn't.
-fn simplify(root: Element, sheet: Stylesheet) -> (List<Node>, List<Kept>) {
+fn simplify(root: Element, sheet: Stylesheet, original_ids: Set<Text>) -> (List<Node>, List<Kept>) {
   style = features.of(root, sheet).look.style
   library = Library(root, sheet)
   var pinned = ids.referenced(root)
@@ -57,7 +59,7 @@ fn simplify(root: Element, sheet: Stylesheet) -> (List<Node>, List<Kept>) {
     items = Loader { sheet, library, pinned }.load_all(copy root.children)
     var emitter = Emitter { sheet }
     attempt.children = emitter.emit_all(tree.dissolve_all(items, style), style)
-    remaining = ids.referenced(attempt)
+    remaining = ids.referenced(attempt).union(ids.mentioned(attempt).intersection(original_ids))
     if pinned.has_all(remaining) { return (attempt.children, emitter.kept) }
     pinned.add_all(remaining)
   }

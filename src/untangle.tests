@@ -163,6 +163,23 @@ test "so does one that has to quote or escape the id" {
   check_reference(links.to_odd_id[each(0..links.to_odd_id.size)], "n1.(é")
 }
 
+test "a reference in a form that isn't known keeps its target too" {
+  (reference, id) = each(
+    (`<path data-target="#n1"/>`, "n1"),
+    (`<metadata><about xmlns="notes" resource="#n0;#n1"/></metadata>`, "n1"),
+    (`<path style="fill:u\72l(#n1)"/>`, "n1"),
+    (`<style>.b{fill:src("#n1")}</style>`, "n1"),
+    (`<use href="this-file.svg#n1"/>`, "n1"),
+    (`<use href="#n%31"/>`, "n%31"),
+  )
+
+  for target in links.targets(id) { expect drawn(reference + target).count("id=\"{id}\"") == 1 }
+}
+
+test "a color isn't taken for a reference" {
+  expect drawn(`<g id="fade"><path fill="#fade"/></g>`) == `<path fill="#fade"/>`
+}
+
 test "an id can't add a line to the report" {
   expect outcome(`<g id="a&#10;b" opacity="0"/>`).report.format().lines().size == 2
 }
