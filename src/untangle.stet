@@ -40,6 +40,8 @@ pub fn untangle(input: [u8]) -> Outcome {
   }
 
   after = Census.of(document.root)
+  if kept.size != after.groups + after.uses { panic("a group or a use was kept without a reason") }
+
   Outcome {
     drawing: svg.write(document),
     report: Report { kept, repeated_ids, dangling_ids, before, after },
