@@ -3,6 +3,7 @@ import ./features
 import ./fold
 import ./geometry/matrix { Matrix }
 import ./geometry/shape
+import ./parts { Part, is_restyled, is_written_as, strokes }
 import ./reason { Reason, mention }
 import ./report { Kept }
 import ./style/css { Stylesheet }
@@ -59,13 +60,18 @@ fn Emitter.note(edit self, element: Element, reason: Reason) {
 
 // Gives the element a look, and leaves alone whatever it already says correctly.
 fn Emitter.dress(self, edit element: Element, wanted: Look) {
+  claim is_restyled(old element, element)
+
   own = features.of(element, @sheet).look
   for name, value in wanted.style {
+    invariant is_restyled(old element, element)
+
     if own.style.get(name) != value { features.set_property(edit element, name, value, @sheet) }
   }
 
   if wanted.transform == own.transform { return }
   if wanted.transform.is_identity() {
+    proof parts.transform_is_not_fixed(element.attributes)
     element.remove("transform")
   } else {
     element.set("transform", wanted.transform.format())
@@ -81,6 +87,14 @@ fn Emitter.dress_definition(self, edit element: Element, take style: Style) {
 }
 
 fn Emitter.dress_shape(self, edit element: Element, take wanted: Look, inherited: Style) {
+  claim is_written_as(
+    Part {
+      node: :element(old element),
+      is_stroked: strokes((old wanted).style, strokes(inherited, false)),
+    },
+    :element(element),
+  )
+
   // These may be measured in ems, so they need their font too.
   geometry = shape.parse(element) else return @dress(edit element, wanted)
   if fold.is_anchored(element, features.of(element, @sheet).effects) {

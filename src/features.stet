@@ -2,6 +2,7 @@
 // Whatever isn't known to be harmless counts as unsupported.
 import ./geometry/matrix
 import ./geometry/shape
+import ./parts
 import ./style/css { Declaration, Stylesheet }
 import ./style/look { Look }
 import ./style/properties { Effect }
@@ -121,6 +122,10 @@ fn Features.add_child(edit self, child: Element, parent: svg.Kind, sheet: Styles
 
 // Gives a supported element a property, in a place where nothing overrides it.
 pub fn set_property(edit element: Element, name: Str, value: Str, sheet: Stylesheet) {
+  require properties.sets_inherited(name)
+
+  claim parts.is_restyled(old element, element)
+
   overriding = css_declarations(element, sheet) else panic("unsupported elements are never changed")
   if not overriding.any(each => each.name == name) { return element.set(name, value) }
 

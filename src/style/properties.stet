@@ -91,7 +91,25 @@ fn is_own(name: Str) -> Bool {
 
 // Whether this is one of the properties that are pushed to children, or a shorthand for some.
 pub fn sets_inherited(name: Str) -> Bool {
+  // Opacity, clipping, an id or a coordinate is never one of them.
+  claim if result { is_inherited_by_svg(name) }
+
   name is "font" | "all" or is_valid_inherited(name, "") is not none
+}
+
+// The properties that SVG says are inherited, and CSS's shorthands for them.
+pub spec fn is_inherited_by_svg(name: Str) -> Bool {
+  opaque
+
+  name is "fill" | "fill-opacity" | "fill-rule" | "clip-rule" | "color" | "paint-order"
+    or name is "stroke" | "stroke-width" | "stroke-opacity" | "stroke-dasharray"
+      | "stroke-dashoffset"
+    or name is "stroke-linecap" | "stroke-linejoin" | "stroke-miterlimit"
+    or name is "marker-start" | "marker-mid" | "marker-end" | "visibility"
+    or name is "shape-rendering" | "text-rendering" | "image-rendering" | "color-rendering"
+    or name is "color-interpolation" | "color-interpolation-filters"
+    or name is "font-family" | "font-size" | "font-style" | "font-weight" | "font" | "all"
+    or name is "letter-spacing" | "word-spacing" | "text-anchor"
 }
 
 // Whether an inherited property matters only to text.
