@@ -3,7 +3,7 @@ import ./features
 import ./fold
 import ./geometry/matrix { Matrix }
 import ./geometry/shape
-import ./parts { Part, is_restyled, is_written_as, strokes }
+import ./parts { Part, are_shown, are_shown_in, is_restyled, is_written_as, strokes }
 import ./reason { Reason, mention }
 import ./report { Kept }
 import ./style/css { Stylesheet }
@@ -16,24 +16,44 @@ import ./xml/dom { Element, Node }
 pub data Emitter { sheet: read Stylesheet, kept: List<Kept> = [] }
 
 pub fn Emitter.emit_all(edit self, take items: List<Item>, inherited: Style) -> List<Node> {
+  // Every part is written once, in its turn.
+  claim are_shown(tree.all_parts(old items, strokes(inherited, false)), result)
+
   var nodes = List<Node>()
-  for item in take items {
-    match take item {
-      :leaf(wanted, leaf) => nodes.push(@emit_leaf(leaf, wanted, inherited))
-      :group(wanted, group, children) => {
-        var element = group.shell
-        @note(element, group.kept_because else panic("a group without a reason is dissolved"))
-        @dress(edit element, wanted)
-        element.children = @emit_all(children, look.cascade(inherited, wanted.style))
-        nodes.push(:element(element))
-      }
-    }
+  for at, item in take items {
+    invariant are_shown(tree.all_parts((old items)[..at], strokes(inherited, false)), nodes)
+
+    spec done = tree.all_parts((old items)[..at], strokes(inherited, false))
+    spec more = tree.parts_of(item, strokes(inherited, false))
+    node = @emit(item, inherited)
+    proof parts.one_more_is_shown(done, nodes, more, node)
+    nodes.push(node)
   }
 
   nodes
 }
 
+fn Emitter.emit(edit self, take item: Item, inherited: Style) -> Node {
+  claim are_shown_in(tree.parts_of(old item, strokes(inherited, false)), result)
+
+  match take item {
+    :leaf(wanted, leaf) => @emit_leaf(leaf, wanted, inherited)
+    :group(wanted, group, children) => {
+      var element = group.shell
+      @note(element, group.kept_because else panic("a group without a reason is dissolved"))
+      @dress(edit element, wanted)
+      element.children = @emit_all(children, look.cascade(inherited, wanted.style))
+      :element(element)
+    }
+  }
+}
+
 fn Emitter.emit_leaf(edit self, take leaf: Leaf, wanted: Look, inherited: Style) -> Node {
+  claim are_shown_in(
+    tree.leaf_parts(old leaf, strokes(wanted.style, strokes(inherited, false))),
+    result,
+  )
+
   match edit leaf {
     :shape(element) => @dress_shape(edit element, wanted, inherited)
     :whole(element, reason) => {

@@ -5,6 +5,7 @@ import ./geometry/matrix { Matrix }
 import ./geometry/shape
 import ./style/look { Style }
 import ./style/properties
+import ./svg
 import ./xml/dom { Attribute, Element, Node }
 
 // Something that isn't taken apart, such as a shape, some text or a group that stays intact.
@@ -13,6 +14,41 @@ pub spec data Part { node: Node, is_stroked: Bool }
 // Whether there's a stroke inside an element that declares `style`.
 pub spec fn strokes(style: Style, is_stroked_around: Bool) -> Bool {
   if style.get("stroke") is some(paint) { paint != "none" } else { is_stroked_around }
+}
+
+// Whether an element is a <defs> or a <symbol>, which is never painted where it stands.
+pub spec fn is_store(element: Element) -> Bool { svg.kind_of(element) is :defs | :symbol }
+
+// The element as one part, or as none if it's a store.
+pub spec fn as_part(element: Element, has_stroke: Bool) -> List<Part> {
+  if is_store(element) { return [] }
+  [Part { node: :element(element), is_stroked: has_stroke and svg.kind_of(element) is :shape }]
+}
+
+// Whether the nodes are exactly these parts, in this order. They may have groups around them, and
+// stores between them.
+pub spec fn are_shown(parts: [Part], nodes: [Node]) -> Bool {
+  decreases (nodes.sum(node => node_count(node)), 1)
+
+  last = nodes.last() else return parts.is_empty()
+  any cut in 0..=parts.size {
+    are_shown(parts[..cut], nodes[..nodes.size - 1]) and are_shown_in(parts[cut..], last)
+  }
+}
+
+pub spec fn are_shown_in(parts: [Part], node: Node) -> Bool {
+  decreases (node_count(node), 0)
+
+  if parts.size == 1 and is_written_as(parts[0], node) { return true }
+  :element(element) = node else return false
+  if is_store(element) { return parts.is_empty() }
+  svg.kind_of(element) is :group and are_shown(parts, element.children)
+}
+
+spec fn node_count(node: Node) -> Int {
+  claim result >= 1
+
+  if node is :element(element) { 1 + element.children.sum(child => node_count(child)) } else { 1 }
 }
 
 // Whether a node is this part. Only a shape gets new coordinates, and a stroked one only from an

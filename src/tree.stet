@@ -1,4 +1,5 @@
 // The drawing as groups that might be dissolved and leaves that can't be, and dissolving them.
+import ./parts { Part, as_part, strokes }
 import ./reason { Reason, mention }
 import ./style/look { Look, Style }
 import ./svg
@@ -8,7 +9,7 @@ import ./xml/dom { Element, Node }
 pub type Item = leaf(look: Look, leaf: Leaf) | group(look: Look, group: Group, children: List<Item>)
 
 // `shell` is the group's element without its children.
-pub data Group { shell: Element, kept_because: Reason? = none }
+pub data Group { shell: Element, kept_because: Reason? = none } where svg.kind_of(shell) is :group
 
 pub type Leaf =
   | shape(Element)  // Its coordinates can be rewritten.
@@ -35,6 +36,27 @@ pub spec fn leaves(item: Item) -> List<Leaf> {
 }
 
 pub spec fn all_leaves(items: [Item]) -> List<Leaf> { items.flat_map(item => leaves(item)) }
+
+// The parts in painting order, each with the stroke that it has or inherits.
+pub spec fn parts_of(item: Item, is_stroked_around: Bool) -> List<Part> {
+  match item {
+    :leaf(own, leaf) => leaf_parts(leaf, strokes(own.style, is_stroked_around))
+    :group(own, _, children) =>
+      children.flat_map(child => parts_of(child, strokes(own.style, is_stroked_around)))
+  }
+}
+
+pub spec fn all_parts(items: [Item], is_stroked_around: Bool) -> List<Part> {
+  items.flat_map(item => parts_of(item, is_stroked_around))
+}
+
+pub spec fn leaf_parts(leaf: Leaf, has_stroke: Bool) -> List<Part> {
+  match leaf {
+    :shape(element) | :whole(element, _) | :definition(element) => as_part(element, has_stroke)
+    :pinned(element) | :unsupported(element, _) => as_part(element, has_stroke)
+    :inert(node) => [Part { node, is_stroked: false }]
+  }
+}
 
 pub spec fn is_explained(item: Item) -> Bool {
   match item {

@@ -8,3 +8,12 @@ pub proof fn transform_is_not_fixed(attributes: [Attribute]) {
 
   if not attributes.is_empty() { transform_is_not_fixed(attributes[..attributes.size - 1]) }
 }
+
+pub proof fn one_more_is_shown(parts: [Part], nodes: [Node], more: [Part], node: Node) {
+  require are_shown(parts, nodes), are_shown_in(more, node)
+
+  claim are_shown(parts + more, nodes + [node])
+
+  prove are_shown((parts + more)[..parts.size], (nodes + [node])[..nodes.size])
+  prove are_shown_in((parts + more)[parts.size..], node)
+}
