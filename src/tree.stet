@@ -71,6 +71,9 @@ pub fn dissolve_all(take items: List<Item>, inherited: Style) -> List<Item> {
   // No shape or intact group is lost, added, opened up or painted out of turn.
   claim identical(all_leaves(result), all_leaves(old items))
 
+  // Each shape has a stroke afterwards exactly if it had one before.
+  claim every around: Bool { all_parts(result, around) == all_parts(old items, around) }
+
   // Every group that's left, at any depth, has a reason.
   claim every item in result { is_explained(item) }
 
@@ -82,6 +85,7 @@ pub fn dissolve_all(take items: List<Item>, inherited: Style) -> List<Item> {
 
 fn dissolve(take item: Item, inherited: Style) -> List<Item> {
   claim identical(all_leaves(result), leaves(old item))
+  claim every around: Bool { all_parts(result, around) == parts_of(old item, around) }
   claim every each in result { is_explained(each) }
 
   match take item {
@@ -98,16 +102,30 @@ fn dissolve(take item: Item, inherited: Style) -> List<Item> {
 
 fn push_down(outer: Look, take children: List<Item>) -> List<Item> {
   claim identical(all_leaves(result), all_leaves(old children))
+  claim every around: Bool {
+    all_parts(result, around) == all_parts(old children, strokes(outer.style, around))
+  }
+
   claim result.size == (old children).size
   claim every at, child in result { is_explained(child) == is_explained((old children)[at]) }
 
   var pushed = List<Item>()
-  for child in take children { pushed.push(child.inside(outer)) }
+  for at, child in take children {
+    invariant every around: Bool {
+      all_parts(pushed, around) == all_parts((old children)[..at], strokes(outer.style, around))
+    }
+
+    pushed.push(child.inside(outer))
+  }
 
   pushed
 }
 
 fn Item.inside(take self, outer: Look) -> Item {
+  claim every around: Bool {
+    parts_of(result, around) == parts_of(old self, strokes(outer.style, around))
+  }
+
   match take self {
     :leaf(own, leaf) => :leaf(own.inside(outer), leaf)
     :group(own, group, children) => :group(own.inside(outer), group, children)
