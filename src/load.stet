@@ -1,5 +1,6 @@
 // Sorts a drawing's elements into groups and leaves.
 import ./features { Features }
+import ./parts { Part, as_part, strokes }
 import ./reason { Reason }
 import ./reuse { Library }
 import ./style/css { Stylesheet }
@@ -11,11 +12,55 @@ import ./xml/dom { Element, Node }
 // `pinned` has the ids that the output will refer to.
 pub data Loader { sheet: read Stylesheet, library: read Library, pinned: read Set<Text> }
 
-pub fn Loader.load_all(self, take nodes: List<Node>) -> List<Item> {
+// The parts that some nodes paint, in order, down to a depth of `room`.
+pub spec fn Loader.parts_in(self, nodes: [Node], is_stroked_around: Bool, room: Int) -> List<Part> {
+  decreases (max(room, 0), 1)
+
+  nodes.flat_map(node => match node {
+    :element(element) => @parts_of(element, is_stroked_around, room)
+    :text(text) if text.is_blank() => []
+    else => [Part { node, is_stroked: false }]
+  })
+}
+
+// A group stands for its contents and a <use> for its target, unless it has to stay intact.
+spec fn Loader.parts_of(self, element: Element, is_stroked_around: Bool, room: Int) -> List<Part> {
+  decreases (max(room, 0), 0)
+
+  kind = svg.kind_of(element)
+  if room <= 0 or kind is not :group | :use | :shape { return as_part(element, false) }
+
+  found = features.of(element, @sheet)
+  has_stroke = strokes(found.look.style, is_stroked_around)
+  if found.effects.is_empty() and found.unsupported.is_empty() and not @is_pinned(element) {
+    if kind is :group { return @parts_in(element.children, has_stroke, room - 1) }
+    if kind is :use and @library.resolve(element) is :resolved(group) {
+      return @parts_of(group, is_stroked_around, room - 1)
+    }
+  }
+
+  as_part(element, has_stroke)
+}
+
+// `room` is how much deeper the groups and references may nest.
+pub fn Loader.load_all(self, take nodes: List<Node>, room: Size) -> List<Item> {
+  // No part is lost, added, changed or moved, and none loses the stroke that it inherits.
+  claim if succeeds {
+    every around: Bool {
+      tree.all_parts(result, around) == @parts_in(old nodes, around, room)
+    }
+  }
+
   var items = List<Item>()
-  for node in take nodes {
+  for at, node in take nodes {
+    invariant every around: Bool {
+      tree.all_parts(items, around) == @parts_in((old nodes)[..at], around, room)
+    }
+
     match take node {
-      :element(element) => if @without_spent(element) is some(needed) { items.push(@load(needed)) }
+      :element(element) => if @without_spent(element) is some(needed) {
+        items.push(@load(needed, room))
+      }
       :text(text) if text.is_blank() => {}
       other => items.push(:leaf(Look {}, :inert(other)))
     }
@@ -24,8 +69,12 @@ pub fn Loader.load_all(self, take nodes: List<Node>) -> List<Item> {
   items
 }
 
-fn Loader.load(self, take element: Element) -> Item {
-  max_depth dom.max_nesting
+fn Loader.load(self, take element: Element, room: Size) -> Item {
+  claim if succeeds {
+    every around: Bool {
+      tree.parts_of(result, around) == @parts_of(old element, around, room)
+    }
+  }
 
   // A group with an effect or an unsupported feature becomes one leaf, which is never opened.
   claim if succeeds and svg.kind_of(old element) is :group {
@@ -36,6 +85,7 @@ fn Loader.load(self, take element: Element) -> Item {
     }
   }
 
+  if room == 0 { fail TooDeep {} }
   kind = svg.kind_of(element)
   if kind is :label | :metadata | :animation { return :leaf(Look {}, :inert(:element(element))) }
   if kind is :unknown | :text_part {
@@ -52,12 +102,12 @@ fn Loader.load(self, take element: Element) -> Item {
 
   if kind is :use {
     return match @library.resolve(element) {
-      :resolved(group) => @load(group)
+      :resolved(group) => @load(group, room - 1)
       :kept(reason) => :leaf(own, :whole(element, reason))
     }
   }
 
-  children = @load_all(replace(edit element.children, []))
+  children = @load_all(replace(edit element.children, []), room - 1)
   :group(
     own,
     Group { shell: element, kept_because: attached.first().map(name => Reason.own(name)) },
@@ -76,6 +126,8 @@ fn Loader.without_spent(self, take element: Element) -> Element? {
 }
 
 fn Loader.pruned(self, take definition: Element) -> Element? {
+  claim if result is some(rest) { svg.kind_of(rest) == svg.kind_of(old definition) }
+
   if @is_spent(definition) { return none }
 
   // A group with an id is a definition in its own right, and has to stay whole.

@@ -58,7 +58,7 @@ fn simplify(root: Element, sheet: Stylesheet, original_ids: Set<Text>) -> (List<
   var attempt = Element { ..root, children: [] }
   loop {
     pinned = library.with_dependencies(pinned)
-    items = Loader { sheet, library, pinned }.load_all(copy root.children)
+    items = Loader { sheet, library, pinned }.load_all(copy root.children, dom.max_nesting)
     var emitter = Emitter { sheet }
     attempt.children = emitter.emit_all(tree.dissolve_all(items, style), style)
     remaining = ids.referenced(attempt).union(ids.mentioned(attempt).intersection(original_ids))
