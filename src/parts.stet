@@ -77,6 +77,19 @@ pub spec fn is_for_look(name: Str) -> Bool {
   name is "transform" | "style" or properties.is_inherited_by_svg(name)
 }
 
+// Whatever a part is, it keeps its contents. A group keeps its opacity and clipping attributes too.
+pub proof fn groups_stay_intact(part: Part, node: Node) {
+  claim if is_written_as(part, node) and part.node is :element(before) {
+    node is :element(after)
+      and identical(after.children, before.children)
+      and (svg.kind_of(before) is not :group or is_restyled(before, after))
+  }
+
+  claim every name in ["opacity", "clip-path", "mask", "filter", "display", "id"] {
+    not is_for_look(name)
+  }
+}
+
 pub fn redrawn(element: Element, transform: Matrix) -> Element? {
   var moved = element
   (try (try shape.parse(element)).transformed(transform)).write(edit moved)

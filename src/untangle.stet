@@ -3,13 +3,14 @@ import ./emit { Emitter }
 import ./features
 import ./ids
 import ./load { Loader }
+import ./parts
 import ./report { Census, Kept, Report }
 import ./reuse { Library }
 import ./style/css { Stylesheet }
 import ./survey
 import ./svg
 import ./tree
-import ./xml/dom { Element, Node }
+import ./xml/dom { Document, Element, Node }
 
 pub data Outcome { drawing: Text, report: Report }
 
@@ -20,18 +21,10 @@ pub fn untangle(input: [u8]) -> Outcome {
   original_ids = Set.of(ids.defined(document.root).keys())
   dangling_ids = ids.referenced(document.root).difference(original_ids)
 
-  kept = match survey.survey(document) {
-    :supported(sheet) => {
-      (children, entries) = simplify(document.root, sheet, original_ids) catch TooDeep(_) {
-        fail svg.InvalidDrawing {
-          message: "groups and references are nested more than {dom.max_nesting} deep",
-        }
-      }
-
-      document.root.children = children
-      entries
+  kept = rewrite(edit document, original_ids) catch TooDeep(_) {
+    fail svg.InvalidDrawing {
+      message: "groups and references are nested more than {dom.max_nesting} deep",
     }
-    :unsupported(feature) => report.kept_inside(document.root, :whole_drawing(feature))
   }
 
   if not ids.are_sound(document.root, dangling_ids)
@@ -48,11 +41,59 @@ pub fn untangle(input: [u8]) -> Outcome {
   }
 }
 
+fn rewrite(edit document: Document, original_ids: Set<Text>) -> List<Kept> {
+  // Only the root's contents change, and they still show all that they did.
+  claim identical(document, Document {
+    ..old document,
+    root: Element { ..(old document).root, children: document.root.children },
+  })
+
+  claim if succeeds {
+    match survey.survey(old document) {
+      :supported(sheet) => shows_the_same(
+        (old document).root,
+        sheet,
+        Library((old document).root, sheet),
+        document.root.children,
+      )
+      :unsupported(_) => identical(document, old document)
+    }
+  }
+
+  match survey.survey(document) {
+    :supported(sheet) => {
+      (children, entries) =
+        simplify(document.root, sheet, Library(document.root, sheet), original_ids)
+      document.root.children = children
+      entries
+    }
+    :unsupported(feature) => report.kept_inside(document.root, :whole_drawing(feature))
+  }
+}
+
+// Whether the nodes show each of the root's parts once and in order, with each intact group's
+// contents unchanged, and no uneven transform folded into a shape that has or inherits a stroke.
+spec fn shows_the_same(root: Element, sheet: Stylesheet, library: Library, nodes: [Node]) -> Bool {
+  is_stroked = parts.strokes(features.of(root, sheet).look.style, false)
+  any pinned: Set<Text> {
+    parts.are_shown(
+      Loader { sheet, library, pinned }.parts_in(root.children, is_stroked, dom.max_nesting),
+      nodes,
+    )
+  }
+}
+
 // What's still referenced has to be left alone, but which references remain depends on what's left
 // alone. So this hopes that every <use> is resolved, and starts again if it finds that one isn't.
-fn simplify(root: Element, sheet: Stylesheet, original_ids: Set<Text>) -> (List<Node>, List<Kept>) {
+fn simplify(
+  root: Element,
+  sheet: Stylesheet,
+  library: Library,
+  original_ids: Set<Text>,
+) -> (List<Node>, List<Kept>) {
+  claim if succeeds { shows_the_same(root, sheet, library, result.0) }
+
   style = features.of(root, sheet).look.style
-  library = Library(root, sheet)
   var pinned = ids.referenced(root)
   pinned.retain(id => not library.is_reused(id))
   var attempt = Element { ..root, children: [] }
