@@ -5,7 +5,7 @@ import ./ids
 import ./reason { Reason, Unresolved }
 import ./style/css { Stylesheet }
 import ./svg
-import ./xml/dom { Element }
+import ./xml/dom { Attribute, Element, Node }
 
 // A few lines of references to references can stand for billions of shapes. One that stands for
 // more elements than this is simpler as it is.
@@ -18,6 +18,7 @@ pub type Library {
   animated: Set<Text>,  // An animation names these, and wouldn't reach a copy.
   verdicts: Map<Text, Verdict>,
 }
+  claim every id, element in @elements { element.get("id") == id }
 
 // `size` counts the elements that the target stands for, once every reference in it is resolved.
 data Verdict { size: Int = 0, obstacle: Unresolved? = none }
@@ -122,14 +123,57 @@ fn is_plain_symbol(symbol: Element, sheet: Stylesheet) -> Bool {
 
 // A copy has no ids, so references from inside it lead to the original's definitions.
 fn copy_of(target: Element) -> Element {
+  // A copy paints all that its target does, in the same order.
+  claim contents(result) == contents(target)
+  claim result.attributes == without_id(target)
+  claim svg.kind_of(target) is :symbol or result.name == target.name
+
   var duplicate = target
   if svg.kind_of(duplicate) is :symbol { duplicate.rename("g") }
-  duplicate.edit_each(element => {
-    element.remove("id")
-    element.children.retain(child => not (child is :element(inner) and is_only_needed_once(inner)))
-  })
-
+  strip(edit duplicate)
   duplicate
+}
+
+fn strip(edit element: Element) {
+  claim contents(element) == contents(old element)
+  claim element.attributes == without_id(old element)
+  claim element.name == (old element).name, element.namespace == (old element).namespace
+
+  element.remove("id")
+  proof filter_flat_map(element.children, child => is_copied(child), child => pieces(child))
+  element.children.retain(child => is_copied(child))
+  spec kept = element.children
+  for edit child in element.children {
+    invariant element.children.size == kept.size
+    invariant every i in 0..kept.size { identical(pieces(element.children[i]), pieces(kept[i])) }
+
+    if edit child is :element(inner) { strip(edit inner) }
+  }
+
+  proof flat_map_same(element.children, child => pieces(child), kept, child => pieces(child))
+}
+
+fn is_copied(node: Node) -> Bool {
+  not (node is :element(element) and is_only_needed_once(element))
+}
+
+// The tags and text that are painted inside an element, in order.
+spec type Piece = start(name: Text, attributes: List<Attribute>) | text(Node) | end
+
+spec fn contents(element: Element) -> List<Piece> {
+  element.children.flat_map(child => pieces(child))
+}
+
+spec fn pieces(node: Node) -> List<Piece> {
+  :element(element) = node else return [:text(node)]
+  if svg.kind_of(element) is not :group | :shape | :text | :text_part | :image | :use { return [] }
+  [Piece.start(element.name, without_id(element))]
+    + element.children.flat_map(child => pieces(child))
+    + [Piece.end]
+}
+
+spec fn without_id(element: Element) -> List<Attribute> {
+  element.attributes.filter(each => each.name != "id")
 }
 
 fn is_only_needed_once(element: Element) -> Bool {
@@ -145,6 +189,14 @@ fn target_id(element: Element) -> Text? {
 pub type Resolution = resolved(Element) | kept(Reason)
 
 pub fn Library.resolve(self, reference: Element) -> Resolution {
+  // The group holds what the <use> did, and one copy of the element that it names.
+  claim if result is :resolved(group) {
+    target_id(reference) is some(id)
+      and @elements.get(id) is some(target)
+      and target.get("id") == id
+      and identical(group.children, reference.children + [Node.element(copy_of(target))])
+  }
+
   id = target_id(reference) else return :kept(:unresolved(:missing))
   verdict = @verdicts.get(id) else return :kept(:unresolved(:missing))
   if verdict.obstacle is some(obstacle) { return :kept(:unresolved(obstacle)) }
