@@ -53,6 +53,8 @@ HEAD = """<svg xmlns="http://www.w3.org/2000/svg" viewBox="-80 -80 160 160" {}>
 <linearGradient id="fade"><stop/><stop offset="1" stop-color="pink"/></linearGradient>
 <clipPath id="clip"><circle r="25"/></clipPath>
 <clipPath id="half" clipPathUnits="objectBoundingBox"><rect width=".5" height="1"/></clipPath>
+<mask id="veil"><circle r="28" fill="silver"/></mask>
+<filter id="shift"><feOffset dx="5" dy="3"/></filter>
 <marker id="dot"><rect width="3" height="2"/></marker>
 </defs>
 """
@@ -81,8 +83,11 @@ STYLES = [
 RARE_STYLES = [
     ("opacity", ".6"), ("clip-path", "url(#clip)"), ("clip-path", "url(#half)"),
     ("display", "none"), ("visibility", "hidden"), ("marker-mid", "url(#dot)"), ("fill", "bogus"),
-    ("stroke-width", ".2em"), ("vector-effect", "non-scaling-stroke"),
+    ("stroke-width", ".2em"), ("vector-effect", "non-scaling-stroke"), ("mask", "url(#veil)"),
+    ("filter", "url(#shift)"), ("font-size", "25"), ("text-anchor", "end"),
 ]
+SYMBOLS = ['overflow="visible"', 'overflow="visible" fill="tan"', 'viewBox="-20 -20 40 40"', ""]
+USE_SIZES = ["", "", "", 'width="100%" height="100%"', 'width="30" height="20"', 'width="0"']
 
 
 class Artist:
@@ -104,6 +109,9 @@ class Artist:
             styles["transform"] = " ".join(steps)
         return " ".join(f'{name}="{value}"' for name, value in styles.items())
 
+    def use(self, target):
+        return f'use href="#{target}" x="7" y="-4" {self.random.choice(USE_SIZES)}'
+
     def elements(self, depth):
         return "".join(self.element(depth) for _ in range(self.random.randint(1, 3)))
 
@@ -115,11 +123,18 @@ class Artist:
             return f'<pattern id="{name}" width=".5" height=".5"><circle r="6"/></pattern>\n'
         if roll < 0.1 and depth:
             return f"<defs>{self.elements(depth - 1)}</defs>\n"
+        if roll < 0.15 and depth:
+            contents = self.elements(depth - 1)
+            self.ids.append(f"n{len(self.ids)}")
+            symbol = f'<symbol id="{self.ids[-1]}" {self.random.choice(SYMBOLS)}>{contents}</symbol>'
+            return f"{symbol}<{self.use(self.ids[-1])}/>\n"
         attributes = self.attributes()
         if roll < 0.5 and depth:
             tag, contents = "g", self.elements(depth - 1)
         elif roll < 0.65 and self.ids:
-            tag, contents = f'use href="#{self.random.choice(self.ids)}" x="7" y="-4"', ""
+            tag, contents = self.use(self.random.choice(self.ids)), ""
+        elif roll > 0.95:
+            tag, contents = 'text x="-5" y="9"', 'Lo<tspan stroke="green">go</tspan>'
         else:
             tag, contents = self.random.choice(SHAPES), ""
         self.ids.append(f"n{len(self.ids)}")
