@@ -16,6 +16,8 @@ import ./xml/dom { Element, Node }
 pub data Emitter { sheet: read Stylesheet, kept: List<Kept> = [] }
 
 pub fn Emitter.emit_all(edit self, take items: List<Item>, inherited: Style) -> List<Node> {
+  proved require tree.are_inheritable(items)
+
   // Every part is written once, in its turn.
   claim are_shown(tree.all_parts(old items, strokes(inherited, false)), result)
 
@@ -34,6 +36,8 @@ pub fn Emitter.emit_all(edit self, take items: List<Item>, inherited: Style) -> 
 }
 
 fn Emitter.emit(edit self, take item: Item, inherited: Style) -> Node {
+  proved require tree.is_inheritable(item)
+
   claim are_shown_in(tree.parts_of(old item, strokes(inherited, false)), result)
 
   match take item {
@@ -49,6 +53,8 @@ fn Emitter.emit(edit self, take item: Item, inherited: Style) -> Node {
 }
 
 fn Emitter.emit_leaf(edit self, take leaf: Leaf, wanted: Look, inherited: Style) -> Node {
+  proved require look.is_inheritable(wanted.style)
+
   claim are_shown_in(
     tree.leaf_parts(old leaf, strokes(wanted.style, strokes(inherited, false))),
     result,
@@ -80,6 +86,8 @@ fn Emitter.note(edit self, element: Element, reason: Reason) {
 
 // Gives the element a look, and leaves alone whatever it already says correctly.
 fn Emitter.dress(self, edit element: Element, wanted: Look) {
+  proved require look.is_inheritable(wanted.style)
+
   claim is_restyled(old element, element)
 
   own = features.of(element, @sheet).look
@@ -99,6 +107,8 @@ fn Emitter.dress(self, edit element: Element, wanted: Look) {
 }
 
 fn Emitter.dress_definition(self, edit element: Element, take style: Style) {
+  proved require look.is_inheritable(style)
+
   if svg.kind_of(element) is :gradient {
     style.retain((name, _) => properties.is_for_gradients(name))
   }
@@ -107,6 +117,8 @@ fn Emitter.dress_definition(self, edit element: Element, take style: Style) {
 }
 
 fn Emitter.dress_shape(self, edit element: Element, take wanted: Look, inherited: Style) {
+  proved require look.is_inheritable(wanted.style)
+
   claim is_written_as(
     Part {
       node: :element(old element),

@@ -17,6 +17,9 @@ pub data Features {
 }
 
 pub fn of(element: Element, sheet: Stylesheet) -> Features {
+  // Opacity, clipping, an id or a coordinate is never passed down.
+  claim look.is_inheritable(result.look.style)
+
   var features = Features {}, declarations = List<Declaration>()
   for attribute in element.attributes {
     match role_of(attribute, element) {
@@ -108,6 +111,8 @@ fn Features.add_properties(edit self, declarations: [Declaration]) {
 
 // A group's children are judged one by one, but text or a shape is judged as a whole.
 fn Features.add_child(edit self, child: Element, parent: svg.Kind, sheet: Stylesheet) {
+  claim identical(@look, old @look)
+
   match svg.kind_of(child) {
     :label => @own.push("<{child.name}>")
     // One with a link animates the element that it names, and not its parent.
@@ -122,7 +127,7 @@ fn Features.add_child(edit self, child: Element, parent: svg.Kind, sheet: Styles
 
 // Gives a supported element a property, in a place where nothing overrides it.
 pub fn set_property(edit element: Element, name: Str, value: Str, sheet: Stylesheet) {
-  require properties.sets_inherited(name)
+  proved require properties.is_inherited_by_svg(name)
 
   claim parts.is_restyled(old element, element)
 

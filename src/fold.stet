@@ -20,6 +20,8 @@ pub fn fold(shape: Shape, transform: Matrix, style: Style) -> Folded? {
   // What it returns is this shape, moved by this transform.
   claim if result is some(folded) { identical(shape.transformed(transform), some(folded.shape)) }
 
+  claim if result is some(folded) { look.is_inheritable(folded.stroke) }
+
   // A gradient, a pattern or a marker is laid out in the shape's old coordinates.
   if style.any((_, value) => value.starts_with("url(")) { return none }
   if not look.is_stroked(style) { return Folded { shape: try shape.transformed(transform) } }

@@ -51,6 +51,8 @@ pub fn Loader.load_all(self, take nodes: List<Node>, room: Size) -> List<Item> {
     }
   }
 
+  claim if succeeds { tree.are_inheritable(result) }
+
   var items = List<Item>()
   for at, node in take nodes {
     invariant every around: Bool {
@@ -75,6 +77,8 @@ fn Loader.load(self, take element: Element, room: Size) -> Item {
       tree.parts_of(result, around) == @parts_of(old element, around, room)
     }
   }
+
+  claim if succeeds { tree.is_inheritable(result) }
 
   // A group with an effect or an unsupported feature becomes one leaf, which is never opened.
   claim if succeeds and svg.kind_of(old element) is :group {

@@ -58,6 +58,18 @@ pub spec fn leaf_parts(leaf: Leaf, has_stroke: Bool) -> List<Part> {
   }
 }
 
+// Whether each look, at any depth, has only properties that can be inherited.
+pub spec fn is_inheritable(item: Item) -> Bool {
+  match item {
+    :leaf(own, _) => look.is_inheritable(own.style)
+    :group(own, _, children) => look.is_inheritable(own.style) and are_inheritable(children)
+  }
+}
+
+pub spec fn are_inheritable(items: [Item]) -> Bool {
+  every item in items { is_inheritable(item) }
+}
+
 pub spec fn is_explained(item: Item) -> Bool {
   match item {
     :leaf(_, _) => true
@@ -77,6 +89,8 @@ pub fn dissolve_all(take items: List<Item>, inherited: Style) -> List<Item> {
   // Every group that's left, at any depth, has a reason.
   claim every item in result { is_explained(item) }
 
+  claim if are_inheritable(old items) { are_inheritable(result) }
+
   var flat = List<Item>()
   for item in take items { flat.append(dissolve(item, inherited)) }
 
@@ -87,6 +101,7 @@ fn dissolve(take item: Item, inherited: Style) -> List<Item> {
   claim identical(all_leaves(result), leaves(old item))
   claim every around: Bool { all_parts(result, around) == parts_of(old item, around) }
   claim every each in result { is_explained(each) }
+  claim if is_inheritable(old item) { are_inheritable(result) }
 
   match take item {
     :leaf(own, leaf) => [:leaf(own, leaf)]
@@ -104,6 +119,10 @@ fn push_down(outer: Look, take children: List<Item>) -> List<Item> {
   claim identical(all_leaves(result), all_leaves(old children))
   claim every around: Bool {
     all_parts(result, around) == all_parts(old children, strokes(outer.style, around))
+  }
+
+  claim if look.is_inheritable(outer.style) and are_inheritable(old children) {
+    are_inheritable(result)
   }
 
   claim result.size == (old children).size

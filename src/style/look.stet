@@ -1,8 +1,13 @@
 // What a group passes down to its contents.
 import /src/geometry/matrix { Matrix }
+import ./properties
 
 // Inherited properties and their values.
 pub type Style = Map<Text, Text>
+
+pub spec fn is_inheritable(style: Style) -> Bool {
+  every name, _ in style { properties.is_inherited_by_svg(name) }
+}
 
 pub data Look { transform: Matrix = Matrix {}, style: Style = Map() }
 
@@ -18,6 +23,8 @@ pub fn cascade(outer: Style, inner: Style) -> Style {
   claim every name: Text {
     result.get(name) == if inner.has(name) { inner.get(name) } else { outer.get(name) }
   }
+
+  claim if is_inheritable(outer) and is_inheritable(inner) { is_inheritable(result) }
 
   var style = copy outer
   for name, value in inner { style[name] = value }

@@ -22,6 +22,8 @@ pub type Meaning =
   | unsupported
 
 pub fn meaning(name: Str, value: Str) -> Meaning {
+  claim if result is :inherited { is_inherited_by_svg(name) }
+
   // A renderer passes over an invalid value and inherits the parent's, and a relative one would be
   // applied twice. So only values that are known to be valid and absolute are supported.
   if is_valid_inherited(name, value) is some(is_valid) {
@@ -91,13 +93,10 @@ fn is_own(name: Str) -> Bool {
 
 // Whether this is one of the properties that are pushed to children, or a shorthand for some.
 pub fn sets_inherited(name: Str) -> Bool {
-  // Opacity, clipping, an id or a coordinate is never one of them.
-  claim if result { is_inherited_by_svg(name) }
-
   name is "font" | "all" or is_valid_inherited(name, "") is not none
 }
 
-// The properties that SVG says are inherited, and CSS's shorthands for them.
+// These are all properties that SVG says are inherited.
 pub spec fn is_inherited_by_svg(name: Str) -> Bool {
   opaque
 
@@ -108,7 +107,7 @@ pub spec fn is_inherited_by_svg(name: Str) -> Bool {
     or name is "marker-start" | "marker-mid" | "marker-end" | "visibility"
     or name is "shape-rendering" | "text-rendering" | "image-rendering" | "color-rendering"
     or name is "color-interpolation" | "color-interpolation-filters"
-    or name is "font-family" | "font-size" | "font-style" | "font-weight" | "font" | "all"
+    or name is "font-family" | "font-size" | "font-style" | "font-weight"
     or name is "letter-spacing" | "word-spacing" | "text-anchor"
 }
 
