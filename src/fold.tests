@@ -1,3 +1,4 @@
+import ./geometry/path
 import ./style/css
 
 const origin = matrix.Point { x: 0.0, y: 0.0 }
@@ -33,4 +34,13 @@ test "paint that depends on the coordinates stops the fold" {
   expect changes(circle(), "translate(1)", each("fill:url(#a)", "marker-end:url(#a)")) is none
   expect changes(circle(), "rotate(90)", "stroke:red;stroke-dasharray:1") is none
   expect changes(:line(origin, origin), "rotate(30)", "stroke:red;stroke-linecap:square") is none
+}
+
+test "a square dot isn't turned, in any shape that can have one" {
+  square = "stroke:red;stroke-linecap:square"
+  dotted = try path.parse(each("M1 1z", "M1 1h0", "M0 0h5v5zM1 1L1 1", "M0 0h5v5zh0"))
+  expect changes(:path(dotted), "rotate(30)", square) is none
+  expect changes(:points([origin, origin]), "rotate(30)", square) is none
+  expect changes(:path(dotted), "translate(1)", square) == ""
+  expect changes(:path(try path.parse("M0 0h5v5z")), "rotate(30)", square) == ""
 }

@@ -38,6 +38,12 @@ test "a group with an effect or an unsupported feature stays intact, and is repo
     (`filter="url(#f)"`, "it has a filter"),
     (`style="mix-blend-mode:multiply"`, "it has its own blending"),
     (`display="none"`, "it has display: none"),
+    (`style="isolation:isolate"`, "it has its own blending"),
+    (`vector-effect="non-scaling-stroke"`, "it has a vector effect"),
+    (
+      `style="opacity:.5 !important"`,
+      "it has an unsupported feature (CSS that's malformed or !important)",
+    ),
     (`transform-origin="center"`, "it has an unsupported feature (transform-origin: center)"),
   )
 
@@ -201,10 +207,16 @@ test "one reference that stays protects its target, while the others are resolve
 }
 
 test "a reference that can't be resolved stays, and is reported" {
+  viewport = "its target is a symbol that may clip or resize its contents"
   (rest, reason) = each(
     ("", "its target isn't in this file"),
     (`<g id="a"><use href="#a"/></g>`, "its references go round in a circle"),
-    (`<symbol id="a"/>`, "its target is a symbol that may clip or resize its contents"),
+    (`<symbol id="a"/>`, viewport),
+    (`<symbol id="a" overflow="visible" viewBox="0 0 1 1"/>`, viewport),
+    (`<symbol id="a" overflow="visible" transform="scale(2)"/>`, viewport),
+    (`<symbol id="a" overflow="visible" display="none"/>`, viewport),
+    (`<symbol id="a" overflow="visible" style="overflow:hidden"/>`, viewport),
+    (`<symbol id="a" overflow="visible" style="overflow:hidden !important"/>`, viewport),
     (`<path id="a" fill="context-fill"/>`, "its target has an unsupported feature"),
     (`<path id="a"/><set href="#a"/>`, "its target has an unsupported feature"),
     (`<g xmlns:p="p"><path id="a" p:q=""/></g>`, "its target has an unsupported feature"),
@@ -213,6 +225,14 @@ test "a reference that can't be resolved stays, and is reported" {
 
   body = `<use href="#a"/>` + rest
   expect drawn(body) == body and reasons(body)[0] == reason
+}
+
+test "so does one that names the root, or whose position depends on the viewer" {
+  expect untangle(`<svg id="a"><use href="#a"/></svg>`).report.kept[0].reason
+    == :unresolved(:circular)
+  body = `<path id="a"/><use href="#a" x="10%"/>`
+  expect drawn(body) == body
+  expect reasons(body) == ["it has an unsupported feature (a position that isn't in user units)"]
 }
 
 test "a reference whose size hides its target stays" {
@@ -247,6 +267,10 @@ fn tower(levels: Int, uses_per_level: Int) -> Text {
 test "references can't exhaust the memory or the stack" {
   expect reasons(tower(80, 10))[0] == "it stands for too many elements to copy"
   expect outcome(tower(3000, 1)) fails svg.InvalidDrawing { .. }
+
+  // Each level is loaded as a use, the group that it stands for, and its target.
+  expect drawn(tower(1364, 1)) == "<path/>"
+  expect outcome(tower(1365, 1)) fails svg.InvalidDrawing { .. }
 }
 
 test "a definition goes once all its uses are resolved" {
