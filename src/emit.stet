@@ -23,6 +23,7 @@ pub fn Emitter.emit_all(edit self, take items: List<Item>, inherited: Style) -> 
 
   var nodes = List<Node>()
   for at, item in take items {
+    // The nodes so far show the items that are done.
     invariant are_shown(tree.all_parts((old items)[..at], strokes(inherited, false)), nodes)
 
     spec done = tree.all_parts((old items)[..at], strokes(inherited, false))

@@ -14,6 +14,5 @@ pub proof fn one_more_is_shown(parts: [Part], nodes: [Node], more: [Part], node:
 
   claim are_shown(parts + more, nodes + [node])
 
-  prove are_shown((parts + more)[..parts.size], (nodes + [node])[..nodes.size])
   prove are_shown_in((parts + more)[parts.size..], node)
 }
