@@ -304,6 +304,8 @@ fn check_against_model(steps: [Step]) {
 }
 
 test "any drawing paints the same, keeps its ids and explains its groups" (steps: List<Step>) {
+  // The model paints every way round a circle of references, which on rare inputs is slow.
+  set_time_limit(120s)
   check_against_model(steps)
 }
 

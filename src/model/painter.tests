@@ -9,10 +9,13 @@ import ./pen { Pen, Properties }
 // One thing that's painted, or the start or end of a layer. Each list of numbers has its own unit.
 pub data Mark { words: Text, numbers: List<List<F64>> = [] }
 
+// The first element that a link names, and the pen that's in force inside it.
+data Target { element: Element, pen: Pen }
+
 // It keeps the links that are being followed, so that a circle of them ends.
 data Canvas {
-  root: read Element,
-  sheet: Text,
+  sheet: Text = "",
+  targets: Map<Text, Frozen<Target>> = Map(),
   open_uses: List<Text> = [],
   open_definitions: List<Text> = [],
   marks: List<Mark> = [],
@@ -21,8 +24,9 @@ data Canvas {
 // Describes all that's painted, in order.
 pub fn painting(source: Str) -> List<Mark> {
   root = reader.parse(source).root
-  var canvas = Canvas { root, sheet: "" }
+  var canvas = Canvas {}
   root.walk(element => if element.name == "style" { canvas.sheet.add(element.own_text()) })
+  canvas.index(root, Pen {})
   canvas.paint(root, Pen {})
   canvas.marks
 }
@@ -132,7 +136,8 @@ fn Canvas.paint_definitions(edit self, inner: Pen) {
 fn Canvas.paint_definition(edit self, value: Str, user: Pen) {
   @marks.push(Mark { words: value, numbers: user.place() })
   link = value.trim_prefix("url(").trim_suffix(")")
-  (definition, around) = @find(@root, link, Pen {}) else return
+  target = @targets.get(link) else return
+  (definition, around) = (target.element, target.pen)
   if @open_definitions.has(link) { return }
   @open_definitions.push(link)
   outer_uses = replace(edit @open_uses, [])
@@ -150,7 +155,7 @@ fn Canvas.paint_definition(edit self, value: Str, user: Pen) {
 
 fn Canvas.paint_use(edit self, element: Element, outer: Pen) {
   link = element.get("href") else return
-  (target, _) = @find(@root, link, Pen {}) else return
+  target = @targets.get(link) else return
   size = Spot {
     x: outline.length(element.get("width") else "100%", outer.viewport.x),
     y: outline.length(element.get("height") else "100%", outer.viewport.y),
@@ -160,10 +165,10 @@ fn Canvas.paint_use(edit self, element: Element, outer: Pen) {
   @open_uses.push(link)
   corner = outline.spot(element, "x", "y", outer.viewport)
   inner = outer.transformed([1.0, 0.0, 0.0, 1.0, corner.x, corner.y])
-  if target.name == "symbol" {
-    @paint_symbol(target, Pen { ..inner, viewport: size })
+  if target.element.name == "symbol" {
+    @paint_symbol(target.element, Pen { ..inner, viewport: size })
   } else {
-    @paint(target, inner)
+    @paint(target.element, inner)
   }
 
   _ = @open_uses.pop()
@@ -188,13 +193,13 @@ fn Canvas.paint_symbol(edit self, symbol: Element, outer: Pen) {
   for _ in 0..layers { @marks.push(Mark { words: "end" }) }
 }
 
-// The first element that a link names, with the pen that's in force inside it.
-fn Canvas.find(self, element: Element, link: Str, outer: Pen) -> (Element, Pen)? {
+fn Canvas.index(edit self, element: Element, outer: Pen) {
   inner = outer.inside(element, pen.properties_of(element, @sheet))
-  if element.get("id") == link.trim_prefix("#") { return (element, inner) }
-  for child in element.children {
-    if child is :element(each) and @find(each, link, inner) is some(found) { return found }
+  if element.get("id") is some(id) and not @targets.has("#{id}") {
+    @targets["#{id}"] = Frozen.of(Target { element, pen: inner })
   }
 
-  none
+  for child in element.children {
+    if child is :element(each) { @index(each, inner) }
+  }
 }
