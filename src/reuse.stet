@@ -126,7 +126,11 @@ fn copy_of(target: Element) -> Element {
   // A copy paints all that its target does, in the same order.
   claim contents(result) == contents(target)
   claim result.attributes == without_id(target)
-  claim svg.kind_of(target) is :symbol or result.name == target.name
+  claim if svg.kind_of(target) is :symbol {
+    svg.kind_of(result) is :group
+  } else {
+    result.name == target.name and result.namespace == target.namespace
+  }
 
   var duplicate = target
   if svg.kind_of(duplicate) is :symbol { duplicate.rename("g") }
@@ -191,7 +195,8 @@ pub type Resolution = resolved(Element) | kept(Reason)
 pub fn Library.resolve(self, reference: Element) -> Resolution {
   // The group holds what the <use> did, and one copy of the element that it names.
   claim if result is :resolved(group) {
-    target_id(reference) is some(id)
+    svg.kind_of(group) is :group
+      and target_id(reference) is some(id)
       and @elements.get(id) is some(target)
       and target.get("id") == id
       and identical(group.children, reference.children + [Node.element(copy_of(target))])
