@@ -23,8 +23,8 @@
   with it. So layers are dissolved too. Shapes keep their ids, and copies have none.
 - If a referenced id is repeated, only the first element keeps it, with a warning. Repeated ids that
   nothing refers to are left, and so is a reference to a missing id, with a warning.
-- An id that follows a `#` in any attribute or stylesheet is kept, in case that's a reference, unless
-  it could be a color.
+- An id that follows a `#` in any attribute or stylesheet is kept, in case that's a reference,
+  unless it could be a color.
 - A definition is removed once all its uses are resolved, and so is an empty `<defs>`. One that was
   never used stays.
 - A rectangle or an ellipse that's tilted or skewed becomes a path.
