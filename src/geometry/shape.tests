@@ -1,4 +1,3 @@
-import arrays
 import /src/model/figures { Figure }
 import /src/model/outline
 import /src/xml/reader
@@ -62,7 +61,7 @@ fn check_outline(figure: Figure, entries: [F64; 6]) {
 }
 
 test "a rewritten shape runs where its transform put it" (figure: Figure, sixteenths: [i8; 6]) {
-  [a, b, c, d, e, f] = arrays.map(sixteenths, each => F64(each) / 16.0)
+  [a, b, c, d, e, f] = sixteenths.map(each => F64(each) / 16.0) else panic("there are six")
   if a * d != b * c { check_outline(figure, [a, b, c, d, e, f]) }
 }
 
@@ -70,7 +69,7 @@ test "so does each one that's turned, mirrored, stretched or skewed in each way"
   entries = [-2.0, -1.0, 0.0, 1.0, 2.0]
   for figure in Figure.all {
     for at in 0..625 {
-      [a, b, c, d] = arrays.map([1, 5, 25, 125], unit => entries[at / unit % 5])
+      (a, b, c, d) = (entries[at % 5], entries[at / 5 % 5], entries[at / 25 % 5], entries[at / 125])
       if a * d != b * c { check_outline(figure, [a, b, c, d, 3.0, -7.0]) }
     }
   }
