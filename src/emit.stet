@@ -134,7 +134,11 @@ fn Emitter.dress_shape(self, edit element: Element, take wanted: Look, inherited
     return @dress(edit element, wanted)
   }
 
-  wanted.style.retain((name, _) => not properties.is_for_text(name))
+  // Some renderers measure a gradient's ems by the font of the shape that it paints.
+  if not look.has_url(wanted.style) and not look.has_url(inherited) {
+    wanted.style.retain((name, _) => not properties.is_for_text(name))
+  }
+
   if not wanted.transform.is_identity()
       and fold.fold(geometry, wanted.transform, look.cascade(inherited, wanted.style))
         is some(folded) {

@@ -23,7 +23,7 @@ pub fn fold(shape: Shape, transform: Matrix, style: Style) -> Folded? {
   claim if result is some(folded) { look.is_inheritable(folded.stroke) }
 
   // A gradient, a pattern or a marker is laid out in the shape's old coordinates.
-  if style.any((_, value) => value.starts_with("url(")) { return none }
+  if look.has_url(style) { return none }
   if not look.is_stroked(style) { return Folded { shape: try shape.transformed(transform) } }
 
   if not transform.is_even() { return none }

@@ -58,7 +58,7 @@ test "an intact group, text and a gradient's shape take a transform as an attrib
   )
     == `<g opacity="0" font-size="9" transform="scale(2 2)"/>`
       + `<text font-size="9" transform="scale(2 2)">a</text>`
-      + `<line stroke="url(#a)" transform="scale(2 2)"/>`
+      + `<line stroke="url(#a)" font-size="9" transform="scale(2 2)"/>`
 }
 
 test "so does a shape with anything else that's measured in its old coordinates" {
@@ -106,6 +106,12 @@ test "definitions keep what they inherited, and take no transform" {
 test "a gradient keeps the font that its ems refer to" {
   expect drawn(`<g font-size="9"><linearGradient x2="1em"/></g>`)
     == `<linearGradient x2="1em" font-size="9"/>`
+}
+
+test "so does a shape that a gradient paints, though another drops it" {
+  body = `<g font-size="9"><line/></g>`
+  expect untangle("<svg stroke='url(#a)'>{body}</svg>").drawing.contains(`<line font-size="9"/>`)
+  expect drawn(body) == "<line/>"
 }
 
 test "what's referenced from elsewhere doesn't change" {

@@ -28,6 +28,8 @@ def call(name, *arguments):
 
 
 def render(source):
+    # librsvg's quarter turn isn't exact, which can shift a pattern by a pixel.
+    source = source.replace(b"rotate(90)", b"matrix(0 1 -1 0 0 0)")
     pixels = ctypes.create_string_buffer(SIZE * SIZE * 4)
     handle = call("rsvg_handle_new_from_data", source, ctypes.c_size_t(len(source)), None)
     assert handle, "librsvg can't read the drawing"
@@ -51,6 +53,8 @@ HEAD = """<svg xmlns="http://www.w3.org/2000/svg" viewBox="-80 -80 160 160" {}>
 <style>.warm {{ fill: orange; stroke-width: 3 }} .inked {{ stroke: navy }}</style>
 <defs>
 <linearGradient id="fade"><stop/><stop offset="1" stop-color="pink"/></linearGradient>
+<linearGradient id="ems" gradientUnits="userSpaceOnUse" x2="1em">
+<stop/><stop offset="1" stop-color="pink"/></linearGradient>
 <clipPath id="clip"><circle r="25"/></clipPath>
 <clipPath id="half" clipPathUnits="objectBoundingBox"><rect width=".5" height="1"/></clipPath>
 <mask id="veil"><circle r="28" fill="silver"/></mask>
@@ -85,6 +89,7 @@ RARE_STYLES = [
     ("display", "none"), ("visibility", "hidden"), ("marker-mid", "url(#dot)"), ("fill", "bogus"),
     ("stroke-width", ".2em"), ("vector-effect", "non-scaling-stroke"), ("mask", "url(#veil)"),
     ("filter", "url(#shift)"), ("font-size", "25"), ("text-anchor", "end"),
+    ("fill", "url(#ems)"),
 ]
 SYMBOLS = ['overflow="visible"', 'overflow="visible" fill="tan"', 'viewBox="-20 -20 40 40"', ""]
 USE_SIZES = ["", "", "", 'width="100%" height="100%"', 'width="30" height="20"', 'width="0"']

@@ -34,4 +34,7 @@ pub fn cascade(outer: Style, inner: Style) -> Style {
 // Whether a property whose initial value is `none` has been given another.
 pub fn is_on(style: Style, name: Str) -> Bool { style.get(name) is some(value) and value != "none" }
 
+// Whether it names a gradient, a pattern or a marker.
+pub fn has_url(style: Style) -> Bool { style.any((_, value) => value.starts_with("url(")) }
+
 pub fn is_stroked(style: Style) -> Bool { is_on(style, "stroke") }
