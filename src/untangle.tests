@@ -98,6 +98,22 @@ test "a value that a style attribute couldn't hold isn't moved" {
   expect drawn(body) == body
 }
 
+test "a wide-gamut color keeps the fallback that other viewers paint" {
+  paint = `fill="red" style="fill:color(display-p3 1 0 0)"`
+  expect drawn("<g {paint}>{nested}</g>") == "<g {paint}><path d=\"M2 2 L4 2\"/></g>"
+  expect reasons("<g {paint}/>") == ["its fill can't be moved to its contents"]
+
+  // A shape can keep both, so it doesn't hold up its group.
+  expect drawn("<g transform='scale(2)' fill='tan'><path {paint} d='m1 1'/></g>")
+    == "<path {paint} d=\"M2 2\"/>"
+}
+
+test "a paint that a viewer may pass over keeps the one that it would inherit" {
+  paint = each("oklch(.6 .2 30)", "rgb(100%,0,0)", "url(#a b)")
+  body = "<g fill=\"red\"><path fill=\"{paint}\"/></g>"
+  expect drawn(body) == body
+}
+
 test "definitions keep what they inherited, and take no transform" {
   expect drawn(`<g transform="scale(2)" fill="red" color="tan"><mask x="1"/><linearGradient/></g>`)
     == `<mask x="1" fill="red" color="tan"/><linearGradient color="tan"/>`
