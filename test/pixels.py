@@ -1,9 +1,10 @@
 #!/usr/bin/env python3
-"""Untangles random drawings, and checks that librsvg paints each the same before and after.
+"""Untangles many drawings, and checks that librsvg paints each the same before and after.
 
-Its argument, if any, is the number of drawings.
+Its argument, if any, is the number of random drawings.
 """
 import ctypes
+import itertools
 import os
 import random
 import re
@@ -149,6 +150,44 @@ class Artist:
         return HEAD.format(self.random.choice(["", 'stroke="gray"'])) + self.elements(4) + "</svg>"
 
 
+def plain_drawing(contents):
+    return HEAD.format("") + contents + "</svg>"
+
+
+def paints():
+    """Spellings of a paint, whether they're old, new or wrong."""
+    yield from ["#f00", "#f008", "#ff000080", "f00", "Red", "transparent", "color(srgb 1 0 0)"]
+    for link in ["#fade", " #fade ", "&quot;#fade&quot;", "", "#fade x", "#fade(x", "&quot;#fade"]:
+        yield f"url({link})"
+    channels = ["9 0 0", "9% 0% 0%", "9% 0 0", "9 50% 50%", "9deg 50% 50%", "none 0% 0%", "9 0 0 .5"]
+    for name in ["rgb", "RGBA", "hsl", "hsla", "hwb", "lab", "oklch"]:
+        for values in channels:
+            yield f"{name}({values.replace(' ', ',')})"
+            yield f"{name}({values} / .8)"
+
+
+def painted_drawings():
+    """Each paint on a group, a use and a shape, with each way of falling back on another."""
+    for paint, name in itertools.product(paints(), ["fill", "stroke", "color"]):
+        rows = []
+        for own in [
+            f'{name}="{paint}"',
+            f'{name}="gold" style="{name}:{paint}"',
+            f'style="{name}:url(#ems);{name}:{paint}"',
+            f'style="{name}:none;{name}:{paint}"',
+        ]:
+            rows += [
+                f'<g {own}><rect width="16" height="3"/></g>',
+                f'<use href="#bar" {own}/>',
+                f'<rect width="16" height="3" {own}/>',
+            ]
+        outer = 'color="teal" fill="currentColor" stroke="currentColor"'
+        yield plain_drawing('<defs><rect id="bar" width="16" height="3"/></defs>' + "".join(
+            f'<g {outer} transform="translate(-9 {12 * at - 75}) scale(2)">{row}</g>\n'
+            for at, row in enumerate(rows)
+        ))
+
+
 def check(source):
     run = subprocess.run([os.environ["PROGRAM"]], input=source, capture_output=True, check=True)
     assert differences(source, run.stdout) == 0, "the picture changed"
@@ -162,9 +201,10 @@ def check(source):
 
 
 if __name__ == "__main__":
-    for seed in range(int(sys.argv[1]) if sys.argv[1:] else 500):
-        source = Artist(seed).drawing()
+    seeds = range(int(sys.argv[1]) if sys.argv[1:] else 500)
+    drawings = itertools.chain((Artist(seed).drawing() for seed in seeds), painted_drawings())
+    for number, source in enumerate(drawings):
         try:
             check(source.encode())
         except AssertionError as failure:
-            sys.exit(f"drawing {seed}: {failure}\n{source}")
+            sys.exit(f"drawing {number}: {failure}\n{source}")
