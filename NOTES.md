@@ -33,6 +33,8 @@
 - A style value that's invalid, is relative, such as `2em`, or has `!`, a brace or a CSS escape in
   it counts as unsupported. So does a transform that flattens the drawing, or has a number beyond
   1e12.
+- A color that only some viewers know, such as `oklch()` or `color()`, is unsupported too, unless
+  its element has a plain color to fall back on. Then both stay on it, so such a group is kept.
 - Rewritten numbers have 12 significant digits. Input may be UTF-8, UTF-16 or Latin-1, and output is
   reindented UTF-8. The report's line numbers are the original's.
 - A `<use>` is kept if its width or height isn't above zero, or if it gives a symbol any size but

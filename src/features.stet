@@ -96,11 +96,22 @@ fn geometry_attributes(element: Element) -> Str {
 }
 
 fn Features.add_properties(edit self, declarations: [Declaration]) {
-  var winners = Map<Text, Text>()
-  for declaration in declarations { winners[declaration.name] = declaration.value }
+  var winners = Map<Text, Text>(), overridden = Map<Text, Text>()
+  for declaration in declarations {
+    if winners.get(declaration.name) is some(earlier) and earlier != declaration.value {
+      overridden[declaration.name] = earlier
+    }
+
+    winners[declaration.name] = declaration.value
+  }
+
   for name, value in winners {
-    match properties.meaning(name, value) {
+    match properties.meaning(name, value, overridden.get(name) else "") {
       :inherited => if value != "inherit" { @look.style[name] = value }
+      :inherited_with_fallback => {
+        @look.style[name] = value
+        @own.push(name)
+      }
       :effect(effect) => @effects.push_unique(effect)
       :neutral => {}
       :own => @own.push(name)

@@ -15,14 +15,20 @@ pub table Effect | noun: Str          | uses_coordinates: Bool {
 }
 
 pub type Meaning =
-  | inherited  // It can be pushed from a group to its children.
+  | inherited                // It can be pushed from a group to its children.
+  | inherited_with_fallback  // Only some viewers know it, so it has to stay beside the other value.
   | effect(Effect)
   | neutral  // It does nothing to a group or a shape.
   | own      // It has to stay on its element, but doesn't get in the way of anything else.
   | unsupported
 
-pub fn meaning(name: Str, value: Str) -> Meaning {
-  claim if result is :inherited { is_inherited_by_svg(name) }
+// `overridden` is the value that the element would have without this one.
+pub fn meaning(name: Str, value: Str, overridden: Str = "") -> Meaning {
+  claim if result is :inherited | :inherited_with_fallback { is_inherited_by_svg(name) }
+
+  if name is "fill" | "stroke" | "color" and is_new_color(value) and is_color(overridden) {
+    return :inherited_with_fallback
+  }
 
   // A renderer passes over an invalid value and inherits the parent's, and a relative one would be
   // applied twice. So only values that are known to be valid and absolute are supported.
@@ -55,7 +61,7 @@ pub fn meaning(name: Str, value: Str) -> Meaning {
 fn is_valid_inherited(name: Str, value: Str) -> Bool? {
   match name {
     "fill" | "stroke" => is_paint(value)
-    "color" => colors.parse(value) is not none
+    "color" => is_color(value)
     "fill-opacity" | "stroke-opacity" => numbers.parse(value) is not none
     "fill-rule" | "clip-rule" => value is "nonzero" | "evenodd"
     "stroke-width" => is_size(value)
@@ -130,10 +136,42 @@ fn is_paint(value: Str) -> Bool {
 }
 
 fn is_plain_paint(value: Str) -> Bool {
-  value == "none" or value.lower_ascii() == "currentcolor" or colors.parse(value) is not none
+  value == "none" or value.lower_ascii() == "currentcolor" or is_color(value)
 }
 
-fn after_url(value: Str) -> Str? { (try value.strip_prefix("url(")).cut(')').1?.trim() }
+const between_channels = ascii_set(", /)")
+
+// Whether it's a color that viewers agree on: a name, hex digits, or a strict rgb() or hsl().
+fn is_color(value: Str) -> Bool {
+  if colors.parse(value) is none { return false }
+  text = value.lower_ascii()
+  (function, some(arguments)) = text.cut('(') else return true
+  channels = arguments.split_in(between_channels).filter(each => not each.is_blank())
+  percentages = channels.first_items(3).count(each => each.trim().ends_with("%"))
+  not arguments.contains("none") and match function {
+    "rgb" | "rgba" => percentages is 0 | 3
+    "hsl" | "hsla" => percentages == 2
+    else => false
+  }
+}
+
+fn is_new_color(value: Str) -> Bool { colors.parse(value) is not none and not is_color(value) }
+
+const needs_quotes = ascii_set(" \t\r\n\"'(")
+
+// Returns none unless the value begins with a valid url().
+fn after_url(value: Str) -> Str? {
+  (inside, rest) = (try value.strip_prefix("url(")).cut(')')
+  link = inside.trim()
+  is_valid = is_quoted(link) or (not link.is_empty() and link.find_in(needs_quotes) is none)
+  if is_valid { rest?.trim() } else { none }
+}
+
+fn is_quoted(text: Str) -> Bool {
+  text.get(0) is some(quote)
+    and quote is '"' | '\''
+    and text.bytes[1..].find(quote) == text.size - 2
+}
 
 fn absolute_length(value: Str) -> F64? {
   has_unit = ["px", "pt", "pc", "mm", "cm", "in"].any(unit => value.ends_with(unit))
@@ -148,10 +186,7 @@ fn is_paint_order(words: [Str]) -> Bool {
 }
 
 fn is_font_family(name: Str) -> Bool {
-  if name.get(0) is some(quote) and quote is '"' | '\'' {
-    return name.bytes[1..].find(quote) == name.size - 2
-  }
-
+  if is_quoted(name) { return true }
   name.lower_ascii() is not "" | "inherit" | "initial" | "unset" | "revert"
     and name.words().all(css.is_identifier)
 }
@@ -166,6 +201,11 @@ test "only valid, absolute values are inherited" {
   expect meaning("font-family", "'Font 3', Open Sans") == :inherited
   expect meaning("font-family", "Font 3") == :unsupported
   expect meaning("font-weight", "bolder") == :unsupported
+}
+
+test "the colors that exporters write can all be moved" {
+  color = each("#FF000080", "rgb(0%, 49.8%, 100%)", "rgba(1,2,3,.5)", "hsl(9deg 50% 50% / 50%)")
+  expect meaning(each("fill", "stroke", "color"), color) == :inherited
 }
 
 test "an effect that's switched off is neutral" {
