@@ -98,6 +98,19 @@ test "a value that a style attribute couldn't hold isn't moved" {
   expect drawn(body) == body
 }
 
+test "CSS that a viewer reads differently is left as it is" {
+  body = each(
+    `<g style="fill:url(#a/**/b)"><path/></g>`,
+    `<g style="fill:r/**/ed"><path/></g>`,
+    `<g transform="scale(2)"><line style="stroke:red;stroke-width:5;font-x:Bob's"/></g>`,
+    `<style>.a{font-family:Bob's}.b{fill:red}</style><g class="b"><path/></g>`,
+    `<style>.a{fill:rgb(1,2,3}.b{fill:red}</style><g class="b"><path/></g>`,
+    `<style>.a{fill:tan}}.b{fill:red}</style><g class="b"><path/></g>`,
+  )
+
+  expect drawn(body) == body
+}
+
 test "a wide-gamut color keeps the fallback that other viewers paint" {
   paint = `fill="red" style="fill:color(display-p3 1 0 0)"`
   expect drawn("<g {paint}>{nested}</g>") == "<g {paint}><path d=\"M2 2 L4 2\"/></g>"
