@@ -188,6 +188,24 @@ def painted_drawings():
         ))
 
 
+def slips(css):
+    """The CSS with each character left out, and with each piece of punctuation put in anywhere."""
+    for at in range(len(css)):
+        yield css[:at] + css[at + 1:]
+        for piece in [*"'()[]{};\\", "&quot;", "&#10;", "/*", "/**/"]:
+            yield css[:at] + piece + css[at:]
+
+
+def misspelled_drawings():
+    body = '<g class="b" transform="scale(2)"><rect class="a" width="20" height="20" {}/></g>'
+    for sheet in slips(".a{font-family:'A';stroke:red} .b{fill:rgb(9,99,0)}"):
+        yield plain_drawing(f"<style>{sheet}</style>" + body.format(""))
+    for style in slips("stroke-width:5;stroke:red;font-variant:'A'"):
+        yield plain_drawing(body.format(f'style="{style}"'))
+    for style in slips("color:red;fill:url(a.svg) currentColor"):
+        yield plain_drawing(f'<g style="{style}">{body.format("")}</g>')
+
+
 def check(source):
     run = subprocess.run([os.environ["PROGRAM"]], input=source, capture_output=True, check=True)
     assert differences(source, run.stdout) == 0, "the picture changed"
@@ -202,7 +220,9 @@ def check(source):
 
 if __name__ == "__main__":
     seeds = range(int(sys.argv[1]) if sys.argv[1:] else 500)
-    drawings = itertools.chain((Artist(seed).drawing() for seed in seeds), painted_drawings())
+    drawings = itertools.chain(
+        (Artist(seed).drawing() for seed in seeds), painted_drawings(), misspelled_drawings()
+    )
     for number, source in enumerate(drawings):
         try:
             check(source.encode())
