@@ -31,8 +31,8 @@
 - A shape also keeps its transform as an attribute if it's malformed, isn't measured in user units,
   is one that Inkscape redraws, or has dashes, square dots or a nearly closed arc that could shift.
 - A style value that's invalid, is relative, such as `2em`, or has `!`, a brace or a CSS escape in
-  it counts as unsupported. So does a transform that flattens the drawing, or has a number beyond
-  1e12.
+  it counts as unsupported. So does CSS whose quotes or brackets don't pair up, and a transform that
+  flattens the drawing, or has a number beyond 1e12.
 - A color that only some viewers know, such as `oklch()` or `color()`, is unsupported too, unless
   its element has a plain color to fall back on. Then both stay on it, so such a group is kept.
 - Rewritten numbers have 12 significant digits. Input may be UTF-8, UTF-16 or Latin-1, and output is

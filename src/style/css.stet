@@ -7,7 +7,7 @@ pub data Declaration { name: Text, value: Text }
 
 // Returns none for `!important`, an escape, a nested rule or a mistake.
 pub fn parse_declarations(source: Str) -> List<Declaration>? {
-  text = css_syntax.strip_comments(source)
+  text = try without_comments(source)
   if text.find_in(ascii_set(`!\{}`)) is not none { return none }
   var declarations = List<Declaration>()
   for part in css_syntax.split_outside(text, ";") {
@@ -19,11 +19,47 @@ pub fn parse_declarations(source: Str) -> List<Declaration>? {
   declarations
 }
 
+const not_in_strings = ascii_set("\{\}\n\r")
+
+// Returns none unless the quotes and brackets pair up, and braces are only around a rule's body.
+// A viewer skips whatever follows such a slip, even in other rules.
+fn without_comments(source: Str) -> Text? {
+  var input = scan.new(source), text = "", closers = List<Char>()
+  while input.next() is some(c) {
+    if c == '/' and input.eat("*") {
+      // In a url(), it would be part of the link.
+      if closers.has(')') { return none }
+      _ = input.eat_until_text("*/")
+      _ = input.eat("*/")
+      text.push(' ')
+      continue
+    }
+
+    text.push_char(c)
+    match c {
+      '"' | '\'' => {
+        string = input.eat_until_text("{c}")
+        if string.find_in(not_in_strings) is not none or string.ends_with(`\`) { return none }
+        text.add(string)
+        text.push_char(try input.next())
+      }
+      '(' => closers.push(')')
+      '[' => closers.push(']')
+      '{' if closers.is_empty() => closers.push('}')
+      ')' | ']' | '}' => if closers.pop() != c { return none }
+      '{' | '\\' => return none
+      else => {}
+    }
+  }
+
+  if closers.is_empty() { text } else { none }
+}
+
 pub fn format(declarations: [Declaration]) -> Text {
   declarations.map(each => "{each.name}:{each.value}").join(";")
 }
 
-const punctuation = ascii_set(`!\{}();"'/`)
+const punctuation = ascii_set(`!\{}()[];"'/`)
 
 // Whether a value would be read back unchanged from among other declarations.
 pub fn can_hold(value: Str) -> Bool {
@@ -37,7 +73,7 @@ pub fn Stylesheet.new() -> Stylesheet { Stylesheet { rules: [], rules_by_class: 
 
 // Adds the rules of a <style> element, and returns whether they were all understood.
 pub fn Stylesheet.add(edit self, source: Str) -> Bool {
-  text = css_syntax.strip_comments(source)
+  text = without_comments(source) else return false
   for rule in text.split('}') {
     if rule.is_blank() { continue }
     (selectors, some(body)) = rule.cut('{') else return false
@@ -122,6 +158,13 @@ test "rules apply in the order of the stylesheet, and not of the classes" {
   var sheet = Stylesheet()
   expect sheet.add(`.a,.c{fill:red} @font-face{src:url(x)} .b{fill:blue} .d{fill:tan}`)
   expect format(sheet.declarations_for("b a")) == "fill:red;fill:blue"
+}
+
+test "comments and embedded fonts are no obstacle" {
+  var sheet = Stylesheet()
+  expect sheet.add(`/* Bob's { */ @font-face{font-family:"\5B8B (1";src:url(data:a/b;base64,/+)}`)
+  expect sheet.add(`.a{font-family:'/*';/**/fill:red}/*`)
+  expect format(sheet.declarations_for("a")) == "font-family:'/*';fill:red"
 }
 
 test "other selectors aren't understood" {
