@@ -171,6 +171,11 @@ test "a script leaves the whole drawing as it is" {
     == ["the drawing has a script, which may depend on its structure"]
 }
 
+test "an Inkscape path effect isn't taken for a script" {
+  effect = `<i:path-effect xmlns:i="inkscape" effect="bspline" only_selected="false"/>`
+  expect drawn(effect + nested) == effect + `<path d="M2 2 L4 2"/>`
+}
+
 test "prefixes are followed and kept" {
   source = "<s:svg xmlns:s='{svg.namespace}'><s:g transform='skewX(45)'><s:rect width='1' height='1'/></s:g></s:svg>"
   expect untangle(source).drawing.lines()[1] == `  <s:path d="M0 0 L1 0 L2 1 L1 1 Z"/>`
