@@ -19,3 +19,28 @@ test "whatever may depend on the structure rules out every change" {
 
   expect survey(svg.parse(source)) is :unsupported(_)
 }
+
+// Each of these rules out every change where a viewer acts on it.
+const obstacles: List<Text> = [
+  `<script/>`,
+  `<style>g{fill:red}</style>`,
+  `<link rel="stylesheet"/>`,
+  `<a onclick="go()"/>`,
+]
+
+fn survey_in(namespace: Str, contents: Str) -> Survey {
+  survey(svg.parse("<svg><metadata><a xmlns='{namespace}'>{contents}</a></metadata></svg>"))
+}
+
+test "an obstacle counts in any language that a viewer knows" {
+  namespace = each(svg.namespace, "http://www.w3.org/1999/xhtml", "")
+  for obstacle in obstacles { expect survey_in(namespace, obstacle) is :unsupported(_) }
+}
+
+test "an editor's notes are never an obstacle, whatever they're called" {
+  for obstacle in obstacles { expect survey_in("editor", obstacle) is :supported(_) }
+  for name in ["onyx", "rel", "style", "script"] {
+    source = "<svg xmlns:{name}='editor'><g {name}:{name}='stylesheet'/></svg>"
+    expect survey(svg.parse(source)) is :supported(_)
+  }
+}
