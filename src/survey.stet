@@ -14,6 +14,7 @@ pub fn survey(document: Document) -> Survey {
 
   var sheet = Stylesheet(), is_understood = true, has_script = false, is_animated = false
   document.root.walk(element => {
+    if svg.is_editors_note(element) { return }
     if is_scripted(element) { has_script = true }
     if animates(element, document.root) { is_animated = true }
     if element.get("rel") == "stylesheet" { is_understood = false }
@@ -41,7 +42,7 @@ pub fn survey(document: Document) -> Survey {
 
 fn is_scripted(element: Element) -> Bool {
   dom.local_name(element.name) == "script"
-    or element.attributes.any(each => each.name.starts_with("on"))
+    or element.attributes.any(each => each.name.starts_with("on") and each.namespace.is_empty())
 }
 
 // An animation of the root could give a stroke to shapes that were taken to have none.

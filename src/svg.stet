@@ -47,6 +47,13 @@ pub fn kind_of(element: Element) -> Kind {
   }
 }
 
+// Whether it's in none of the languages that viewers act on, so that its name means nothing.
+pub fn is_editors_note(element: Element) -> Bool {
+  element.namespace != namespace
+    and element.namespace is not "http://www.w3.org/1999/xhtml"
+      | "http://www.w3.org/1998/Math/MathML" | ""
+}
+
 pub fn is_link(attribute: Attribute) -> Bool {
   attribute.name == "href"
     or (attribute.namespace == xlink_namespace and dom.local_name(attribute.name) == "href")
