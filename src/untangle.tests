@@ -176,6 +176,17 @@ test "an Inkscape path effect isn't taken for a script" {
   expect drawn(effect + nested) == effect + `<path d="M2 2 L4 2"/>`
 }
 
+test "an element from outside SVG that a viewer acts on keeps its group" {
+  element = each(
+    `<rect xmlns="" width="9" height="9"/>`,
+    `<include xmlns="http://www.w3.org/2001/XInclude" href="eye.svg"/>`,
+    `<link xmlns="http://www.w3.org/1999/xhtml" rel="Stylesheet" href="a.css"/>`,
+  )
+
+  body = "<g transform=\"scale(2)\">{element}</g>"
+  expect drawn(body) == body
+}
+
 test "prefixes are followed and kept" {
   source = "<s:svg xmlns:s='{svg.namespace}'><s:g transform='skewX(45)'><s:rect width='1' height='1'/></s:g></s:svg>"
   expect untangle(source).drawing.lines()[1] == `  <s:path d="M0 0 L1 0 L2 1 L1 1 Z"/>`
