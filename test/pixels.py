@@ -10,6 +10,7 @@ import random
 import re
 import subprocess
 import sys
+import urllib.parse
 import xml.etree.ElementTree as ElementTree
 
 SIZE = 160
@@ -206,6 +207,29 @@ def misspelled_drawings():
         yield plain_drawing(f'<g style="{style}">{body.format("")}</g>')
 
 
+def included(kind, source):
+    link = f"data:text/{'xml' if kind == 'xml' else 'css'},{urllib.parse.quote(source)}"
+    return f'<include xmlns="http://www.w3.org/2001/XInclude" parse="{kind}" href="{link}"/>'
+
+
+def foreign_drawings():
+    """Elements in each language, written out or included, in each place that may be rewritten."""
+    languages = ["http://www.w3.org/2000/svg", "http://www.w3.org/1999/xhtml", "urn:editor", ""]
+    contents = [
+        '<rect xmlns="{}" width="20" height="20"/>',
+        '<use xmlns="{}" href="#outer" x="30"/>',
+        '<style xmlns="{}">g > circle {{ fill: red }}</style>',
+    ]
+    elements = [each.format(language) for each in contents for language in languages]
+    elements += [included("xml", each) for each in elements]
+    elements.append(f"<style>{included('text', 'g > circle { fill: red }')}</style>")
+    for element, place in itertools.product(elements, [
+        '<g transform="translate(9 30)" fill="teal">{}</g>',
+        '<defs><g id="a">{}</g></defs><use href="#a" y="30" fill="teal"/>',
+    ]):
+        yield plain_drawing('<g id="outer"><circle r="9"/></g>' + place.format(element))
+
+
 def check(source):
     run = subprocess.run([os.environ["PROGRAM"]], input=source, capture_output=True, check=True)
     assert differences(source, run.stdout) == 0, "the picture changed"
@@ -221,7 +245,10 @@ def check(source):
 if __name__ == "__main__":
     seeds = range(int(sys.argv[1]) if sys.argv[1:] else 500)
     drawings = itertools.chain(
-        (Artist(seed).drawing() for seed in seeds), painted_drawings(), misspelled_drawings()
+        (Artist(seed).drawing() for seed in seeds),
+        painted_drawings(),
+        misspelled_drawings(),
+        foreign_drawings(),
     )
     for number, source in enumerate(drawings):
         try:
