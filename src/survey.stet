@@ -12,12 +12,14 @@ pub fn survey(document: Document) -> Survey {
     return :unsupported("an external stylesheet")
   }
 
-  var sheet = Stylesheet(), is_understood = true, has_script = false, is_animated = false
+  var sheet = Stylesheet(), is_understood = true
+  var has_script = false, has_include = false, is_animated = false
   document.root.walk(element => {
     if svg.is_editors_note(element) { return }
     if is_scripted(element) { has_script = true }
+    if element.namespace == svg.xinclude_namespace { has_include = true }
     if animates(element, document.root) { is_animated = true }
-    if element.get("rel") == "stylesheet" { is_understood = false }
+    if (element.get("rel") else "").lower_ascii().contains("stylesheet") { is_understood = false }
     if dom.local_name(element.name) == "style"
         and not (always_applies(element) and sheet.add(element.own_text())) {
       is_understood = false
@@ -25,6 +27,7 @@ pub fn survey(document: Document) -> Survey {
   })
 
   if has_script { return :unsupported("a script") }
+  if has_include { return :unsupported("an included file") }
   if is_animated {
     return :unsupported("an unsupported feature on its root (animation)")
   }

@@ -7,6 +7,9 @@ import ./xml/writer
 
 pub const namespace = "http://www.w3.org/2000/svg"
 pub const xlink_namespace = "http://www.w3.org/1999/xlink"
+pub const xinclude_namespace = "http://www.w3.org/2001/XInclude"
+const html_namespace = "http://www.w3.org/1999/xhtml"
+const math_namespace = "http://www.w3.org/1998/Math/MathML"
 
 pub data InvalidDrawing { message: Text }
 
@@ -27,6 +30,8 @@ pub type Kind =
   | unknown
 
 pub fn kind_of(element: Element) -> Kind {
+  // Some viewers take an element with no namespace for SVG's, and others don't.
+  if element.namespace.is_empty() { return :unknown }
   if element.namespace != namespace { return :metadata }
   match dom.local_name(element.name) {
     "g" => :group
@@ -49,9 +54,7 @@ pub fn kind_of(element: Element) -> Kind {
 
 // Whether it's in none of the languages that viewers act on, so that its name means nothing.
 pub fn is_editors_note(element: Element) -> Bool {
-  element.namespace != namespace
-    and element.namespace is not "http://www.w3.org/1999/xhtml"
-      | "http://www.w3.org/1998/Math/MathML" | ""
+  not [namespace, xinclude_namespace, html_namespace, math_namespace, ""].has(element.namespace)
 }
 
 pub fn is_link(attribute: Attribute) -> Bool {
