@@ -286,6 +286,16 @@ test "so does one that names the root, or whose position depends on the viewer" 
   expect reasons(body) == ["it has an unsupported feature (a position that isn't in user units)"]
 }
 
+test "so does one that would change how its copy or its title is read" {
+  reference = each(
+    `<use href="#a" xml:space="preserve"/>`,
+    `<use xmlns:l="http://www.w3.org/1999/xlink" l:href="#a"><title l:role="r"/></use>`,
+  )
+
+  body = `<text id="a">a   b</text>` + reference
+  expect drawn(body) == body
+}
+
 test "a reference whose size hides its target stays" {
   size = each(`width="0"`, `height="0.0%"`, `width="9" height="-1"`, `width=""`)
   body = "<path id=\"a\"/><use href=\"#a\" {size}/>"
