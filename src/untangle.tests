@@ -296,6 +296,43 @@ test "so does one that would change how its copy or its title is read" {
   expect drawn(body) == body
 }
 
+// Each element that has a data-step, with the namespaces and the xml: settings that it's read in.
+fn readings(element: Element, outer: Text = "") -> Set<Text> {
+  settings = outer
+    + element.attributes
+      .filter(each => each.name.starts_with("xml:"))
+      .map(each => "{each}")
+      .join("")
+  var found = Set<Text>()
+  if element.get("data-step") is some(step) {
+    namespaces =
+      element.attributes.filter_map(each => if each.name.has(':') { "{each}" } else { none })
+    found.add("{step} {element.namespace} {namespaces} {settings}")
+  }
+
+  for child in element.children {
+    if child is :element(inner) { found.add_all(readings(inner, settings)) }
+  }
+
+  found
+}
+
+test "wherever a scope is set, each element and each copy is read as it was" {
+  scope = each(
+    `xml:space="preserve"`,
+    `xml:lang="tr"`,
+    `xmlns="other"`,
+    `xmlns:p="other"`,
+    "xmlns:p='{svg.xlink_namespace}'",
+  )
+  place = each(0..5)
+  at = [0, 1, 2, 3, 4].map(index => if index == place { scope } else { "" })
+  source = "<svg xmlns:s='{svg.namespace}' xmlns:p='p'>"
+    + "<s:g {at[0]}><s:g id='a' {at[1]}><text data-step='1' p:note=''/></s:g></s:g>"
+    + "<s:g {at[2]}><s:use href='#a' {at[3]}><s:title data-step='2' p:note='' {at[4]}/></s:use></s:g></svg>"
+  expect readings(svg.parse(untangle(source).drawing).root) == readings(svg.parse(source).root)
+}
+
 test "a reference whose size hides its target stays" {
   size = each(`width="0"`, `height="0.0%"`, `width="9" height="-1"`, `width=""`)
   body = "<path id=\"a\"/><use href=\"#a\" {size}/>"
