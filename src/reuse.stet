@@ -207,6 +207,7 @@ pub fn Library.resolve(self, reference: Element) -> Resolution {
   if verdict.obstacle is some(obstacle) { return :kept(:unresolved(obstacle)) }
   target = @elements.get(id) else panic("only elements are judged")
   if obstacle_in_size(reference, target) is some(obstacle) { return :kept(:unresolved(obstacle)) }
+  if scope_of(reference) is some(name) { return :kept(:unsupported(name)) }
   [some(x), some(y)] = ["x", "y"].map(name => numbers.parse_length(reference.get(name) else "0"))
     else return :kept(:unsupported("a position that isn't in user units"))
 
@@ -224,6 +225,15 @@ pub fn Library.resolve(self, reference: Element) -> Resolution {
 
   group.children.push(:element(copy_of(target)))
   :resolved(group)
+}
+
+// An attribute of a <use> that would change how its copy is read. A declaration of XLink is simply
+// dropped, unless something inside the <use> may need it.
+fn scope_of(reference: Element) -> Text? {
+  has_contents = reference.children.any(child => child is :element(_))
+  reference.attributes.first_where(
+    each => each.sets_scope() and (has_contents or not svg.is_for_xlink(each))
+  )?.name
 }
 
 const unit_letters = ascii_set_where(c => c.is_letter() or c == '%')

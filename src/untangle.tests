@@ -296,6 +296,11 @@ test "so does one that would change how its copy or its title is read" {
   expect drawn(body) == body
 }
 
+test "a reference may declare the prefix of its own link" {
+  expect drawn("<defs><path id='a'/></defs><use xmlns:l='{svg.xlink_namespace}' l:href='#a'/>")
+    == "<path/>"
+}
+
 // Each element that has a data-step, with the namespaces and the xml: settings that it's read in.
 fn readings(element: Element, outer: Text = "") -> Set<Text> {
   settings = outer
