@@ -394,6 +394,12 @@ test "a definition stays if it was never used, or anything in it is still needed
   expect drawn(with_style + `<use href="#a"/>`) == with_style + "<path/>"
 }
 
+test "a definition stays if it animates another shape" {
+  definition =
+    `<defs><g id="a"><defs><set href="#b" attributeName="fill" to="red"/></defs></g></defs>`
+  expect drawn(definition + `<use href="#a"/><path id="b"/>`) == definition + `<path id="b"/>`
+}
+
 fn check_against_model(steps: [Step]) {
   source = triangles.drawing(steps)
   Outcome { drawing, report: summary } = untangle(source)
