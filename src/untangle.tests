@@ -400,6 +400,20 @@ test "a definition stays if it animates another shape" {
   expect drawn(definition + `<use href="#a"/><path id="b"/>`) == definition + `<path id="b"/>`
 }
 
+test "whatever acts on the drawing without being linked to is there once, wherever it stood" {
+  name = each("style", "font", "font-face", "color-profile", "set", "animateTransform", "discard")
+  holder = each("", "defs", "symbol", "pattern", "g")
+  element = "<{name} href=\"#b\"/>"
+  held = if holder.is_empty() { element } else { "<{holder}>{element}</{holder}>" }
+  target = each(
+    "<g id='a'>{held}</g>",
+    "<defs><g id='a'>{held}</g></defs>",
+    "<symbol id='a' overflow='visible'>{held}</symbol>",
+  )
+
+  expect drawn(target + `<use href="#a"/><path id="b"/>`).count(element) == 1
+}
+
 fn check_against_model(steps: [Step]) {
   source = triangles.drawing(steps)
   Outcome { drawing, report: summary } = untangle(source)
