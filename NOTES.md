@@ -26,7 +26,7 @@
 - An id that follows a `#` in any attribute or stylesheet is kept, in case that's a reference,
   unless it could be a color.
 - A definition is removed once all its uses are resolved, and so is an empty `<defs>`. One that was
-  never used stays.
+  never used stays, and so does one that holds a stylesheet, a font, a color profile or an animation.
 - A rectangle or an ellipse that's tilted or skewed becomes a path.
 - A shape also keeps its transform as an attribute if it's malformed, isn't measured in user units,
   is one that Inkscape redraws, or has dashes, square dots or a nearly closed arc that could shift.

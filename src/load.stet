@@ -156,7 +156,7 @@ fn Loader.is_spent(self, definition: Element) -> Bool {
   id = definition.get("id") else return false
   var is_spent = @library.is_reused(id)
   definition.walk(element => {
-    if @is_pinned(element) or dom.local_name(element.name) is "style" | "font" { is_spent = false }
+    if @is_pinned(element) or svg.acts_from_afar(element) { is_spent = false }
   })
 
   is_spent

@@ -57,6 +57,12 @@ pub fn is_editors_note(element: Element) -> Bool {
   not [namespace, xinclude_namespace, html_namespace, math_namespace, ""].has(element.namespace)
 }
 
+// Whether it may affect other elements, though none of them links to it.
+pub fn acts_from_afar(element: Element) -> Bool {
+  kind_of(element) is :animation
+    or dom.local_name(element.name) is "style" | "font" | "font-face" | "color-profile"
+}
+
 pub fn is_link(attribute: Attribute) -> Bool {
   attribute.name == "href"
     or (attribute.namespace == xlink_namespace and dom.local_name(attribute.name) == "href")
