@@ -237,6 +237,11 @@ test "a color isn't taken for a reference" {
   expect drawn(`<g id="fade"><path fill="#fade"/></g>`) == `<path fill="#fade"/>`
 }
 
+test "an id that could be a color is kept if a file's name comes before it" {
+  body = `<g id="face"/><a href="logo.svg#face"/>`
+  expect drawn(body) == body
+}
+
 test "an id can't add a line to the report" {
   expect outcome(`<g id="a&#10;b" opacity="0"/>`).report.format().lines().size == 2
 }
