@@ -242,6 +242,13 @@ test "an id that could be a color is kept if a file's name comes before it" {
   expect drawn(body) == body
 }
 
+test "a link keeps its target, whatever the id looks like" {
+  id = each("bed", "face", "100", "facade", "20270108")
+  reference = links.to_plain_id[each(0..links.to_plain_id.size)].replace("n1", id)
+  linked = reference.replace("#{id}", each("#{id}", "logo.svg#{id}"))
+  for target in links.targets(id) { expect drawn(linked + target).count("id=\"{id}\"") == 1 }
+}
+
 test "an id can't add a line to the report" {
   expect outcome(`<g id="a&#10;b" opacity="0"/>`).report.format().lines().size == 2
 }
