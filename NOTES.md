@@ -24,7 +24,7 @@
 - If a referenced id is repeated, only the first element keeps it, with a warning. Repeated ids that
   nothing refers to are left, and so is a reference to a missing id, with a warning.
 - An id that follows a `#` in any attribute or stylesheet is kept, in case that's a reference,
-  unless it could be a color.
+  unless it could be a color, as `#face` could and `logo.svg#face` couldn't.
 - A definition is removed once all its uses are resolved, and so is an empty `<defs>`. One that was
   never used stays, and so does one that holds a stylesheet, a font, a color profile or an animation.
 - A rectangle or an ellipse that's tilted or skewed becomes a path.

@@ -89,10 +89,14 @@ pub fn mentioned(root: Element) -> Set<Text> {
 }
 
 fn add_mentions(edit found: Set<Text>, text: Str) {
-  for piece in (text.cut('#').1 else return).split('#') {
+  var rest = text
+  while rest.cut('#') is (before, some(after)) {
+    piece = after.cut('#').0
     word = piece.first_bytes(piece.find_in(ends_mention) else piece.size)
-    is_color = word.size is 3 | 4 | 6 | 8 and word.bytes.all(c => c.to_digit(16) is not none)
-    if not is_color { found.add(word) }
+    is_hex = word.size is 3 | 4 | 6 | 8 and word.bytes.all(c => c.to_digit(16) is not none)
+    follows_file_name = before.bytes.last()?.is_letter() == true
+    if follows_file_name or not is_hex { found.add(word) }
+    rest = after
   }
 }
 
