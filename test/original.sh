@@ -13,4 +13,18 @@ is_refused() {
   test "$(cat in.svg)" = "$original"
 }
 
-is_refused -o in.svg < in.svg
+ln -s in.svg symbolic.svg
+ln in.svg hard.svg
+names='in.svg ./in.svg symbolic.svg hard.svg'
+for input in $names; do
+  for output in $names; do
+    is_refused "$input" -o "$output"
+    is_refused -o "$output" < "$input"
+    is_refused - -o "$output" < "$input"
+  done
+done
+
+# A copy is another file.
+cp in.svg copy.svg
+"$PROGRAM" -o copy.svg < in.svg 2> report
+test "$(tr -d ' \n' < copy.svg)" = '<svg><path/></svg>'
