@@ -41,4 +41,4 @@
   100%.
 - A `<use>` that stands for over 100,000 elements is kept. Nesting deeper than 4,096, counting
   references, is refused, and so is a DOCTYPE that declares anything but plain-text entities.
-- `--out` may not be the input file.
+- `--out` may not be the input file, even one that standard input is redirected from.

@@ -16,25 +16,36 @@ fn report_error(exit_code: u8, message: Str) -> u8 {
   io.report(exit_code, "untangle: {system.unquoted_line(message)}")
 }
 
+// `file` is none for a pipe or a terminal.
+data Input { bytes: List<u8>, file: io.Stat? }
+
+fn read_input(path: Path?) -> Input {
+  if path is some(name) {
+    return Input { bytes: io.reader(name).read_all(), file: io.stat(name) }
+  }
+
+  redirected = io.open_stdin() else return Input { bytes: io.read_stdin(), file: none }
+  Input { bytes: redirected.read_all(), file: redirected.stat() }
+}
+
 // Groups can't be put back, so the original is never replaced.
-fn would_replace_input(options: Options) -> Bool {
-  options.file?.path() is some(input)
-    and options.out?.path() is some(output)
-    and io.is_same_file(input, output)
+fn would_replace(input: Input, out: Path?) -> Bool {
+  input.file is some(original)
+    and out is some(path)
+    and io.stat(path) is some(output)
+    and output.is_same_file(original)
 }
 
 fn main() -> u8 {
   options = cli.read<Options>("untangle") catch e { return cli.report(e) }
-  input = io.reader_or_stdin(options.file?.path()).read_all() catch e {
-    return report_error(2, "{e}")
-  }
+  input = read_input(options.file?.path()) catch e { return report_error(2, "{e}") }
 
-  is_in_place = would_replace_input(options) catch e { return report_error(3, "{e}") }
+  is_in_place = would_replace(input, options.out?.path()) catch e { return report_error(3, "{e}") }
   if is_in_place {
     return report_error(2, "--out would replace the original drawing")
   }
 
-  outcome = untangle(input) catch e { return report_error(1, e.message) }
+  outcome = untangle(input.bytes) catch e { return report_error(1, e.message) }
   io.save_or_print(options.out?.path(), add => add(outcome.drawing)) catch e {
     return report_error(3, "the drawing wasn't written: {e}")
   }
