@@ -46,6 +46,11 @@ test "a DOCTYPE can't bring in files, elements or attributes" {
     == "only entities are supported in a DOCTYPE"
 }
 
+test "nor can it spell an element with a character's code" {
+  expect error_in(`<!DOCTYPE a [<!ENTITY x "&#60;b/>">]><a>&x;</a>`)
+    == "only plain-text entities are supported"
+}
+
 test "entities can't multiply one another without end" {
   var source = `<!DOCTYPE a [<!ENTITY e0 "ha">`
   for level in 0..60 { source.add("<!ENTITY e{level + 1} '&e{level};&e{level};'>") }
