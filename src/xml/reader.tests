@@ -51,6 +51,29 @@ test "nor can it spell an element with a character's code" {
     == "only plain-text entities are supported"
 }
 
+test "an entity that's accepted means what its text would in its place" {
+  // Each is how a declaration spells something, and the text that XML then puts in its place.
+  pieces = [
+    ("&#60;b/>", "<b/>"),
+    ("&#x3c;!--c-->", "<!--c-->"),
+    ("&#38;#233;", "&#233;"),
+    ("&#x26;lt;", "&lt;"),
+    ("&lt;", "&lt;"),
+    ("&amp;", "&amp;"),
+    ("&#233;", "é"),
+  ]
+
+  (first, second) = (pieces[each(0..pieces.size)], pieces[each(0..pieces.size)])
+  source = "<!DOCTYPE a [<!ENTITY x '{first.0}{second.0}'>]><a>&x;</a>"
+  expect error_in(source) == "only plain-text entities are supported"
+    or parse(source).root == parse("<a>{first.1}{second.1}</a>").root
+}
+
+test "a plain-text entity may have escaped characters" {
+  source = `<!DOCTYPE a [<!ENTITY lt "&#38;#60;"><!ENTITY x "&#233;&amp;&lt;">]><a>&x;</a>`
+  expect parse(source).root.own_text() == "é&<"
+}
+
 test "entities can't multiply one another without end" {
   var source = `<!DOCTYPE a [<!ENTITY e0 "ha">`
   for level in 0..60 { source.add("<!ENTITY e{level + 1} '&e{level};&e{level};'>") }
