@@ -92,12 +92,31 @@ fn Reader.entity_declaration(edit self) {
 
   @input.skip_while(space)
   name = @name()
+  start = @input.offset()
   value = @quoted_value()
+  if not @entities.has(name) and spells_markup(@input.text_since(start)) {
+    fail @input.error_at(start, "only plain-text entities are supported")
+  }
+
   @input.expect_token(">")
 
   // Entities that repeat one another can grow exponentially.
   if value.size > @input.text.size { fail @input.error("an entity is longer than the whole file") }
   if not @entities.has(name) { @entities[name] = value }
+}
+
+// In an entity, the code of a < or an & counts as the real thing once the entity is used.
+fn spells_markup(written: Str) -> Bool {
+  written.split('&').any(piece => {
+    code = piece.cut(';').0.strip_prefix("#") else return false
+    text = if code.strip_prefix("x") is some(hex) {
+      character(hex, 16)
+    } else {
+      character(code, 10)
+    }
+
+    text is some("<" | "&")
+  })
 }
 
 fn Reader.opening_quote(edit self) -> Text? {
