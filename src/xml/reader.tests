@@ -79,3 +79,8 @@ test "entities can't multiply one another without end" {
   for level in 0..60 { source.add("<!ENTITY e{level + 1} '&e{level};&e{level};'>") }
   expect error_in("{source}]><a/>") == "an entity is longer than the whole file"
 }
+
+test "nor can one long entity be used without end" {
+  source = "<!DOCTYPE a [<!ENTITY e '{"x".repeat(5000)}'>]><a>{"&e;".repeat(2000)}</a>"
+  expect error_in(source) == "entities make the file over 100 times as long"
+}
