@@ -84,3 +84,23 @@ test "nor can one long entity be used without end" {
   source = "<!DOCTYPE a [<!ENTITY e '{"x".repeat(5000)}'>]><a>{"&e;".repeat(2000)}</a>"
   expect error_in(source) == "entities make the file over 100 times as long"
 }
+
+test "a file that's accepted is read as at most a hundred times its size" {
+  entity = "x".repeat(each(10, 300, 3000))
+  uses = "&e;".repeat(each(10, 300, 3000))
+  (declared, used) = each(
+    ("", "<a>{uses}</a>"),
+    ("", "<a b='{uses}'/>"),
+    ("", "<a>{"<b c='&e;'/>".repeat(uses.size)}</a>"),
+    ("<!ENTITY f '&e;'>", "<a>{uses.replace("e", "f")}</a>"),
+  )
+
+  source = "<!DOCTYPE a [<!ENTITY e '{entity}'>{declared}]>{used}"
+  if entity.size == 10 { expect error_in(source) == "no error" }
+  root = parse(source).root catch _ { return }
+  var size = 0
+  root.walk(
+    element => size += element.own_text().size + element.attributes.sum(each => each.value.size)
+  )
+  expect size <= 100 * source.size
+}
