@@ -12,6 +12,9 @@ const ends_text = ascii_set("<&")
 const ends_value = ascii_set("<&\"'")
 const ends_declaration = ascii_set("[>\"'")
 
+// Entities that repeat one another can grow exponentially. Expat allows the same factor.
+const max_growth = 100
+
 // A prefix and its namespace. The empty prefix stands for the default namespace.
 pub data Binding { prefix: Text, namespace: Text }
 
@@ -19,6 +22,7 @@ type Reader {
   input: Scanner,
   lines: scan.LineIndex,
   entities: Map<Text, Text>,
+  added: Int = 0,  // How many bytes the entities have stood for so far.
   bindings: List<Binding>,
 }
 
@@ -99,9 +103,6 @@ fn Reader.entity_declaration(edit self) {
   }
 
   @input.expect_token(">")
-
-  // Entities that repeat one another can grow exponentially.
-  if value.size > @input.text.size { fail @input.error("an entity is longer than the whole file") }
   if not @entities.has(name) { @entities[name] = value }
 }
 
@@ -150,8 +151,14 @@ fn Reader.entity(edit self) -> Text {
   radix: Int? = if @input.eat("#x") { 16 } else if @input.eat("#") { 10 } else { none }
   name = @name()
   if not @input.eat(";") { fail @input.error("expected a semicolon") }
-  text: Text? = if radix is some(base) { character(name, base) } else { @entities.get(name) }
-  text else fail @input.error_at(start, "unknown entity &{@input.text_since(start)}")
+  found: Text? = if radix is some(base) { character(name, base) } else { @entities.get(name) }
+  text = found else fail @input.error_at(start, "unknown entity &{@input.text_since(start)}")
+  @added += text.size
+  if @input.text.size + @added > max_growth * @input.text.size {
+    fail @input.error_at(start, "entities make the file over {max_growth} times as long")
+  }
+
+  text
 }
 
 fn character(digits: Str, radix: Int) -> Text? {

@@ -77,7 +77,7 @@ test "a plain-text entity may have escaped characters" {
 test "entities can't multiply one another without end" {
   var source = `<!DOCTYPE a [<!ENTITY e0 "ha">`
   for level in 0..60 { source.add("<!ENTITY e{level + 1} '&e{level};&e{level};'>") }
-  expect error_in("{source}]><a/>") == "an entity is longer than the whole file"
+  expect error_in("{source}]><a/>") == "entities make the file over 100 times as long"
 }
 
 test "nor can one long entity be used without end" {
