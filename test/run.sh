@@ -30,3 +30,14 @@ nest 4095 | "$PROGRAM" > out.svg 2> report || code=$?
 test "$code" = 1
 test ! -s out.svg
 grep -qxF 'untangle: elements are nested more than 4096 deep' report
+
+{
+  printf '<svg><defs><image id="photo" href="data:,'
+  repeat 1000000 A | tr -d '\n'
+  echo '"/></defs>'
+  repeat 200 '<use href="#photo"/>'
+  echo '</svg>'
+} > tiled.svg
+"$PROGRAM" tiled.svg -o out.svg 2> report
+grep -qxF 'groups: 0 -> 0, uses: 200 -> 200' report
+grep -qxF 'line 2: kept <use>: copies of its target would make the drawing too large' report
