@@ -388,6 +388,37 @@ test "references can't exhaust the memory or the stack" {
   expect outcome(tower(1365, 1)) fails svg.InvalidDrawing { .. }
 }
 
+// Each way for an element to hold a megabyte.
+fn heavy_elements() -> List<Text> {
+  bulk = "a".repeat(1_000_000)
+  [
+    "<image href='{bulk}'/>",
+    "<text><tspan>{bulk}</tspan></text>",
+    "<text><![CDATA[{bulk}]]></text>",
+    "<!--{bulk}-->",
+    "<{bulk} xmlns='editor'/>",
+    "<path data-{bulk}=''/>",
+    "<use href='#heavy'/>",
+  ]
+}
+
+test "however they're spread, copies add at most 100 MB, and the small ones are still made" {
+  set_time_limit(120s)
+  heavy = heavy_elements()
+  target = heavy[each(0..heavy.size)]
+  (targets, uses_of_each) = each((1, 150), (3, 50))
+  var definitions = "<path id='small'/><g id='heavy'>{heavy[0]}</g>", uses = ""
+  for at in 0..targets {
+    definitions.add("<g id='n{at}'>{target}</g>")
+    uses.add("<g><use href='#n{at}'/></g>".repeat(uses_of_each))
+  }
+
+  body = "<defs>{definitions}</defs>{uses}<use href='#small'/>"
+  drawing = outcome(body).drawing
+  expect drawing.size <= body.size + 100_000_000
+  expect drawing.ends_with("<path/>\n</svg>\n")
+}
+
 test "a definition goes once all its uses are resolved" {
   glyph = `<defs><g><symbol id="a" overflow="visible"><path d="M0 0"/></symbol></g></defs>`
   expect drawn(glyph + `<use href="#a" x="1"/><use href="#a" x="2"/>`)
