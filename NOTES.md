@@ -39,7 +39,10 @@
   reindented UTF-8. The report's line numbers are the original's.
 - A `<use>` is kept if its width or height isn't above zero, or if it gives a symbol any size but
   100%.
-- A `<use>` that stands for over 100,000 elements is kept. Nesting deeper than 4,096, counting
+- A `<use>` that stands for over 100,000 elements is kept. If all the copies would come to over
+  100 MB, counting 100 bytes for each element besides its text, the targets that would add most keep
+  their uses.
+- Nesting deeper than 4,096, counting
   references, is refused, and so is a DOCTYPE that declares anything but plain-text entities, or
   whose entities make the file over 100 times as long.
 - `--out` may not be the input file, even one that standard input is redirected from.

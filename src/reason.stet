@@ -20,6 +20,7 @@ pub table Unresolved | explanation: Str {
   missing            | "its target isn't in this file"
   circular           | "its references go round in a circle"
   too_large          | "it stands for too many elements to copy"
+  too_costly         | "copies of its target would make the drawing too large"
   no_size            | "its width or height may hide its target"
   viewport           | "its target is a symbol that may clip or resize its contents"
   unsupported        | "its target has an unsupported feature"

@@ -11,6 +11,11 @@ import ./xml/dom { Attribute, Element, Node }
 // more elements than this is simpler as it is.
 const max_copied_elements = 100_000
 
+// This is for all the copies together. An element counts for more than its text, since it takes
+// more memory than that, and gains a transform and styles.
+const max_copied_bytes = 100_000_000
+const bytes_per_element = 100
+
 // The elements that have ids, and what's known about those that a <use> names.
 pub type Library {
   elements: Map<Text, read Element>,
@@ -20,8 +25,9 @@ pub type Library {
 }
   claim every id, element in @elements { element.get("id") == id }
 
-// `size` counts the elements that the target stands for, once every reference in it is resolved.
-data Verdict { size: Int = 0, obstacle: Unresolved? = none }
+// `size` counts the elements that the target stands for, once every reference in it is resolved,
+// and `bytes` is how long they are.
+data Verdict { size: Int = 0, bytes: Int = 0, obstacle: Unresolved? = none }
 
 pub fn Library.new(root: Element, sheet: Stylesheet) -> Library {
   from root
@@ -33,6 +39,7 @@ pub fn Library.new(root: Element, sheet: Stylesheet) -> Library {
   }
 
   _ = library.measure(root, sheet)
+  library.limit_copies(root)
   library
 }
 
@@ -67,7 +74,36 @@ fn Library.measure(edit self, element: Element, sheet: Stylesheet) -> Verdict {
   endless = parts.first_where(part => part.obstacle is some(:circular | :too_large))
   if endless is some(verdict) { return verdict }
   size = 1 + parts.sum(part => part.size)
-  if size > max_copied_elements { Verdict { obstacle: :too_large } } else { Verdict { size } }
+  if size > max_copied_elements { return Verdict { obstacle: :too_large } }
+  Verdict { size, bytes: bytes_per_element + element.own_bytes() + parts.sum(part => part.bytes) }
+}
+
+// Allows the targets whose copies add least, for as long as there's room.
+fn Library.limit_copies(edit self, root: Element) {
+  var added = Map<Text, i128>()
+  for id in drawn_targets(root) {
+    if @verdicts.get(id) is some(verdict) and verdict.obstacle is none {
+      added.get_or_insert(id, 0) += i128(verdict.bytes)
+    }
+  }
+
+  var total: i128 = 0
+  for target in added.entry_list().sorted_by(each => each.value) {
+    total += target.value
+    if total > max_copied_bytes { @verdicts[target.key] = Verdict { obstacle: :too_costly } }
+  }
+}
+
+// The target of each <use> that's in nothing but groups. Only these are resolved where they stand.
+fn drawn_targets(parent: Element) -> List<Text> {
+  var targets = List<Text>()
+  for child in parent.children {
+    :element(element) = child else continue
+    if target_id(element) is some(id) { targets.push(id) }
+    if svg.kind_of(element) is :group { targets.append(drawn_targets(element)) }
+  }
+
+  targets
 }
 
 fn Library.judge(edit self, id: Str, sheet: Stylesheet) -> Verdict {

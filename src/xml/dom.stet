@@ -66,6 +66,17 @@ pub fn Element.own_text(self) -> Text {
   all
 }
 
+// How long its name, attributes and text are, without the elements inside it.
+pub fn Element.own_bytes(self) -> Int {
+  @name.size
+    + @attributes.sum(each => each.name.size + each.value.size)
+    + @children.sum(child => if child is :text(text) | :cdata(text) | :markup(text) {
+      text.size
+    } else {
+      0
+    })
+}
+
 // Visits this element and all those inside it, in document order.
 pub fn Element.walk(self, visit: fn(Element)) {
   visit(self)
