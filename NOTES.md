@@ -7,7 +7,12 @@
 - **May uneven scaling move to a stroked shape's `transform` attribute?** That would look the same,
   but it could be called folding, so the group that has the scaling is kept instead.
 - **What if a repeated id is both linked to and styled by a `#id` rule?** Rules 1 and 5 then
-  disagree. The id is made unique, with a warning, so the later elements lose that rule's style.
+  disagree. The id is made unique, with a warning, so the later elements lose that rule's style. If
+  only the rule names it, or only a reference in an unknown form, it stays repeated.
+- **Should a group go if its uneven scaling is cancelled by another?** Each group is judged by its
+  own transform, so one is kept, though a stretch and its opposite could be folded together.
+- **Is 100 MB the right limit for copies?** The spec has none. Without one, a few kilobytes of
+  references can use up the memory.
 
 ## Rules that must always hold
 1. The drawing looks the same as it did.
@@ -19,6 +24,10 @@
 
 ## Other rules
 - A drawing is taken to stand alone, so a web page's CSS or links into it aren't allowed for.
+- A `<use>` is read as the standards say, even where librsvg would draw nothing for it: its link may
+  have spaces around it or %-escapes, and an unknown unit in its size is passed over.
+- A `<use>` that sets `xml:space`, `xml:lang` or a namespace is kept, unless it's empty and only
+  declares XLink. An element with no namespace is unsupported.
 - A dissolved group's or resolved `<use>`'s id, class, `data-` attributes and editor's notes go
   with it. So layers are dissolved too. Shapes keep their ids, and copies have none.
 - If a referenced id is repeated, only the first element keeps it, with a warning. Repeated ids that
@@ -26,7 +35,8 @@
 - An id that follows a `#` in any attribute or stylesheet is kept, in case that's a reference,
   unless it could be a color, as `#face` could and `logo.svg#face` couldn't.
 - A definition is removed once all its uses are resolved, and so is an empty `<defs>`. One that was
-  never used stays, and so does one that holds a stylesheet, a font, a color profile or an animation.
+  never used stays, and so does one that holds a stylesheet, a font, a color profile or an
+  animation.
 - A rectangle or an ellipse that's tilted or skewed becomes a path.
 - A shape also keeps its transform as an attribute if it's malformed, isn't measured in user units,
   is one that Inkscape redraws, or has dashes, square dots or a nearly closed arc that could shift.
@@ -42,7 +52,6 @@
 - A `<use>` that stands for over 100,000 elements is kept. If all the copies would come to over
   100 MB, counting 100 bytes for each element besides its text, the targets that would add most keep
   their uses.
-- Nesting deeper than 4,096, counting
-  references, is refused, and so is a DOCTYPE that declares anything but plain-text entities, or
-  whose entities make the file over 100 times as long.
+- Nesting deeper than 4,096, counting references, is refused. So is a DOCTYPE that declares anything
+  but plain-text entities, or whose entities make the file over 100 times as long.
 - `--out` may not be the input file, even one that standard input is redirected from.

@@ -160,7 +160,9 @@ def paints():
     yield from ["#f00", "#f008", "#ff000080", "f00", "Red", "transparent", "color(srgb 1 0 0)"]
     for link in ["#fade", " #fade ", "&quot;#fade&quot;", "", "#fade x", "#fade(x", "&quot;#fade"]:
         yield f"url({link})"
-    channels = ["9 0 0", "9% 0% 0%", "9% 0 0", "9 50% 50%", "9deg 50% 50%", "none 0% 0%", "9 0 0 .5"]
+    channels = [
+        "9 0 0", "9% 0% 0%", "9% 0 0", "9 50% 50%", "9deg 50% 50%", "none 0% 0%", "9 0 0 .5",
+    ]
     for name in ["rgb", "RGBA", "hsl", "hsla", "hwb", "lab", "oklch"]:
         for values in channels:
             yield f"{name}({values.replace(' ', ',')})"
@@ -190,7 +192,7 @@ def painted_drawings():
 
 
 def slips(css):
-    """The CSS with each character left out, and with each piece of punctuation put in anywhere."""
+    """The CSS with each character left out, and with each kind of punctuation put in."""
     for at in range(len(css)):
         yield css[:at] + css[at + 1:]
         for piece in [*"'()[]{};\\", "&quot;", "&#10;", "/*", "/**/"]:
