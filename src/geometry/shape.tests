@@ -74,3 +74,7 @@ test "so does each one that's turned, mirrored, stretched or skewed in each way"
     }
   }
 }
+
+test "half a circle stays half an ellipse when it's squashed almost flat" {
+  check_outline(:odd_arcs, [1.8125, -1.75, 7.3125, -7.0625, 0.0, 0.0])
+}
