@@ -78,3 +78,13 @@ test "so does each one that's turned, mirrored, stretched or skewed in each way"
 test "half a circle stays half an ellipse when it's squashed almost flat" {
   check_outline(:odd_arcs, [1.8125, -1.75, 7.3125, -7.0625, 0.0, 0.0])
 }
+
+test "each shape runs where it should under a squash in any direction" {
+  squash = Matrix { a: 3.0, d: each(1e-1, 1e-2, 1e-4) }
+  for figure in Figure.all {
+    for step in 0..60 {
+      m = matrix.rotation(F64(step) * 7.0).times(squash).times(matrix.rotation(F64(step) * 31.0))
+      check_outline(figure, [m.a, m.b, m.c, m.d, 0.0, 0.0])
+    }
+  }
+}
