@@ -38,6 +38,8 @@
   never used stays, and so does one that holds a stylesheet, a font, a color profile or an
   animation.
 - A rectangle or an ellipse that's tilted or skewed becomes a path.
+- An arc that's half an ellipse, and is both stretched and tilted, is written with its radii a
+  ten-thousandth short. Viewers lengthen them to fit.
 - A shape also keeps its transform as an attribute if it's malformed, isn't measured in user units,
   is one that Inkscape redraws, or has dashes, square dots or a nearly closed arc that could shift.
 - A style value that's invalid, is relative, such as `2em`, or has `!`, a brace or a CSS escape in

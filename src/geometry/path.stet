@@ -111,12 +111,19 @@ fn read_flag(edit input: Scanner) -> Bool? {
 
 // Returns none if rounding the new coordinates could visibly change the path.
 pub fn transformed(segments: [Segment], transform: Matrix) -> List<Segment>? {
-  moved = segments.map(segment => Segment {
-    letter: segment.letter,
-    controls: segment.controls.map(point => transform.apply(point)),
-    arc: segment.arc?.transformed(transform),
-    end: transform.apply(segment.end),
-  })
+  var moved = List<Segment>(), start = Point { x: 0.0, y: 0.0 }
+  for segment in segments {
+    moved.push(Segment {
+      letter: segment.letter,
+      controls: segment.controls.map(point => transform.apply(point)),
+      arc: segment.arc.map(
+        arc => arc.with_slack(start, segment.end, transform).transformed(transform)
+      ),
+      end: transform.apply(segment.end),
+    })
+
+    start = segment.end
+  }
 
   if has_fragile_arc(segments) or has_fragile_arc(moved) { none } else { moved }
 }
@@ -142,6 +149,16 @@ pub fn may_have_dot(segments: [Segment]) -> Bool {
   }
 
   false
+}
+
+// If rounding leaves half an ellipse's radii too long, its center shifts, and far more so once it's
+// squashed and tilted. A viewer lengthens radii that are too short, so this errs that way.
+fn Arc.with_slack(self, start: Point, end: Point, transform: Matrix) -> Arc {
+  untilt = matrix.rotation(-@degrees)
+  if transform.is_even() or (transform.keeps_axes() and untilt.keeps_axes()) { return self }
+  chord = untilt.apply(Point { x: end.x - start.x, y: end.y - start.y })
+  is_half = @rx > 0.0 and @ry > 0.0 and (chord.x / @rx).hypot(chord.y / @ry).is_near(2.0, 1e-9)
+  if is_half { Arc { ..self, rx: @rx * 0.9999, ry: @ry * 0.9999 } } else { self }
 }
 
 fn Arc.transformed(self, transform: Matrix) -> Arc {
