@@ -38,3 +38,16 @@ test "a run that fails says why, and changes no file" with scenarios {
 test "whatever fails, the output is the old file or the new one" with scenarios {
   with_tool(() => check_all_or_nothing("in.svg -o old.svg"))
 }
+
+test "a repeated id that a stylesheet may style is refused" with scenarios {
+  reference = each("<use href='#dot' y='4'/>\n", "")
+  input = "<svg>\n<style>#dot\{fill:red\}</style>\n<circle id='dot' r='1'/>\n"
+    + "<circle id='dot' cx='5' r='2'/>\n{reference}</svg>\n"
+  refused =
+    refusal(1, `the id "dot" is on lines 3 and 4, and a stylesheet may depend on it, so rename one`)
+
+  with_tool(() => {
+    expect run_command("", input: input) == refused
+    expect run_command("-o old.svg", input: input) == refused and read_file("old.svg") == "old"
+  })
+}

@@ -202,6 +202,19 @@ test "repeated and missing ids are reported" {
   ]
 }
 
+test "an id that only an unknown attribute names is made unique too" {
+  (first, rest) = (`<circle id="dot" r="1"/>`, `<rect width="1" height="1" data-next="#dot"/>`)
+  body = first + `<circle id="dot" cx="5" r="2"/>` + rest
+  expect drawn(body) == first + `<circle cx="5" r="2"/>` + rest
+  expect outcome(body).report.repeated_ids.keys() == ["dot"]
+}
+
+test "a repeated id that nothing refers to is left alone" {
+  body = `<style>#dot{fill:red}</style><circle id="dot" r="1"/><circle id="x" r="2"/><circle id="x" r="3"/>`
+  expect drawn(body) == body
+  expect outcome(body).report.format() == "groups: 0 -> 0, uses: 0 -> 0"
+}
+
 // The reference comes in a group that's dissolved, and each target has a namesake.
 fn check_reference(reference: Str, id: Str) {
   for target in links.targets(id) {
