@@ -43,6 +43,14 @@ pub const to_plain_id: List<Text> = [
   `<path xmlns:i="i" i:connection-start="#n1"/>`,
 ]
 
+// Each has `#n1` in a form that the program doesn't know.
+pub const unknown_forms: List<Text> = [
+  `<path data-target="#n1"/>`,
+  `<metadata><about xmlns="notes" resource="#n0;#n1"/></metadata>`,
+  `<style>.b{fill:src("#n1")}</style>`,
+  `<use href="this-file.svg#n1"/>`,
+]
+
 // Each would lose its id if nothing referred to it, by being dissolved, resolved or dropped.
 pub fn targets(id: Str) -> List<Text> {
   [

@@ -4,15 +4,13 @@ import ./outline { Spot, floats }
 
 pub type Properties = Map<Text, Text>
 
-// An attribute gives way to a class rule, and that to a later rule or the style attribute.
+// An attribute gives way to a rule, and that to a later rule or the style attribute.
 pub fn properties_of(element: Element, sheet: Str) -> Properties {
   var properties: Properties = Map.of(element.attributes, each => (each.name, each.value))
   var declarations = ""
   for rule in sheet.split('}') {
     (selector, some(body)) = rule.cut('{') else continue
-    if (element.get("class") else "").words().has(selector.trim().trim_prefix(".")) {
-      declarations.add("{body};")
-    }
+    if selects(selector.trim(), element) { declarations.add("{body};") }
   }
 
   declarations.add(element.get("style") else "")
@@ -21,6 +19,12 @@ pub fn properties_of(element: Element, sheet: Str) -> Properties {
   }
 
   properties
+}
+
+fn selects(selector: Str, element: Element) -> Bool {
+  if selector.strip_prefix("#") is some(id) { return element.get("id") == id }
+  if selector == "[id]" { return element.get("id") is not none }
+  (element.get("class") else "").words().has(selector.trim_prefix("."))
 }
 
 pub const identity = [1.0, 0.0, 0.0, 1.0, 0.0, 0.0]
