@@ -6,16 +6,17 @@
   may take on the transform and styles of dissolved groups around it.
 - **May uneven scaling move to a stroked shape's `transform` attribute?** That would look the same,
   but it could be called folding, so the group that has the scaling is kept instead.
-- **What if a repeated id is both linked to and styled by a `#id` rule?** Rules 1 and 5 then
-  disagree. The id is made unique, with a warning, so the later elements lose that rule's style. If
-  only the rule names it, or only a reference in an unknown form, it stays repeated.
+- **Should a script also cause a repeated id to be refused?** Only stylesheets do, so the id is made
+  unique, with a warning. A script that looks for every element with that id would then find one.
+- **Does an XInclude count as an external stylesheet, where an id is repeated?** It's taken to. The
+  included file isn't read, and if it has a `#id` rule, making the id unique would break rule 1.
 - **Should a group go if its uneven scaling is cancelled by another?** Each group is judged by its
   own transform, so one is kept, though a stretch and its opposite could be folded together.
 - **Is 100 MB the right limit for copies?** The spec has none. Without one, a few kilobytes of
   references can use up the memory.
 
 ## Rules that must always hold
-1. The drawing looks the same as it did.
+1. A run that succeeds never changes how the drawing looks, even if ids are repeated.
 2. Shapes are painted in exactly the same order, and none is lost or added.
 3. A group with opacity, clipping or an unsupported feature stays intact.
 4. Uneven scaling is never folded into a stroked shape.
@@ -30,10 +31,11 @@
   declares XLink. An element with no namespace is unsupported.
 - A dissolved group's or resolved `<use>`'s id, class, `data-` attributes and editor's notes go
   with it. So layers are dissolved too. Shapes keep their ids, and copies have none.
-- If a referenced id is repeated, only the first element keeps it, with a warning. Repeated ids that
-  nothing refers to are left, and so is a reference to a missing id, with a warning.
-- An id that follows a `#` in any attribute or stylesheet is kept, in case that's a reference,
-  unless it could be a color, as `#face` could and `logo.svg#face` couldn't.
+- A reference to a missing id is left, with a warning.
+- An id that follows a `#` in any attribute or stylesheet counts as referenced, unless it could be a
+  color, as `#face` could and `logo.svg#face` couldn't. In a selector, `#dot:hover` refers to `dot`.
+- A stylesheet has more than plain class rules if it has any other selector, `!important`, an
+  `@import`, a `media` condition or a mistake.
 - A definition is removed once all its uses are resolved, and so is an empty `<defs>`. One that was
   never used stays, and so does one that holds a stylesheet, a font, a color profile or an
   animation.

@@ -93,17 +93,45 @@ fn add_mentions(edit found: Set<Text>, text: Str) {
   while rest.cut('#') is (before, some(after)) {
     piece = after.cut('#').0
     word = piece.first_bytes(piece.find_in(ends_mention) else piece.size)
-    is_hex = word.size is 3 | 4 | 6 | 8 and word.bytes.all(c => c.to_digit(16) is not none)
     follows_file_name = before.bytes.last()?.is_letter() == true
-    if follows_file_name or not is_hex { found.add(word) }
+    if follows_file_name or not could_be_color(word) { found.add(word) }
     rest = after
   }
+}
+
+fn could_be_color(word: Str) -> Bool {
+  word.size is 3 | 4 | 6 | 8 and word.bytes.all(c => c.to_digit(16) is not none)
+}
+
+// The lines of the elements that have each id that's repeated, if anything may refer to it.
+pub fn repeats(root: Element) -> Map<Text, List<Int>> {
+  var lines_by_id = Map<Text, List<Int>>()
+  root.walk(element => {
+    if element.get("id") is some(id) { lines_by_id.get_or_insert(id, []).push(element.line) }
+  })
+
+  lines_by_id.retain((_, lines) => lines.size > 1)
+  if lines_by_id.is_empty() { return lines_by_id }
+
+  wanted = referenced(root).union(mentioned(root)).union(selected(root))
+  lines_by_id.retain((id, _) => wanted.has(id))
+  lines_by_id
+}
+
+// In a selector such as `#dot:hover`, the id ends before the word does.
+fn selected(root: Element) -> Set<Text> {
+  var found = Set<Text>()
+  root.walk(element => if dom.local_name(element.name) == "style" {
+    found.extend(css.ids_in_selectors(element.own_text()).filter(id => not could_be_color(id)))
+  })
+
+  found
 }
 
 // A reference leads to the first element that has the id, so this takes it off the later ones.
 // Returns the ids that were repeated.
 pub fn make_unique(edit root: Element) -> Set<Text> {
-  wanted = referenced(root)
+  wanted = repeats(root)
   var seen = Set<Text>(), repeated = Set<Text>()
   root.edit_each(element => {
     id: Text = element.get("id") else return

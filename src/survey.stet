@@ -8,22 +8,14 @@ import ./xml/dom { Document, Element }
 pub type Survey = supported(Stylesheet) | unsupported(feature: Text)
 
 pub fn survey(document: Document) -> Survey {
-  if document.before_root.any(piece => piece.starts_with("<?xml-stylesheet")) {
-    return :unsupported("an external stylesheet")
-  }
+  if has_stylesheet_instruction(document) { return :unsupported("an external stylesheet") }
 
-  var sheet = Stylesheet(), is_understood = true
   var has_script = false, has_include = false, is_animated = false
   document.root.walk(element => {
     if svg.is_editors_note(element) { return }
     if is_scripted(element) { has_script = true }
     if element.namespace == svg.xinclude_namespace { has_include = true }
     if animates(element, document.root) { is_animated = true }
-    if (element.get("rel") else "").lower_ascii().contains("stylesheet") { is_understood = false }
-    if dom.local_name(element.name) == "style"
-        and not (always_applies(element) and sheet.add(element.own_text())) {
-      is_understood = false
-    }
   })
 
   if has_script { return :unsupported("a script") }
@@ -32,15 +24,44 @@ pub fn survey(document: Document) -> Survey {
     return :unsupported("an unsupported feature on its root (animation)")
   }
 
-  if not is_understood {
-    return :unsupported("a stylesheet with more than plain class rules")
-  }
+  sheet = class_rules(document.root)
+    else return :unsupported("a stylesheet with more than plain class rules")
 
   if features.of(document.root, sheet).unsupported.first() is some(feature) {
     return :unsupported("an unsupported feature on its root ({feature})")
   }
 
   :supported(sheet)
+}
+
+// Whether it may have rules that aren't plain class rules, whatever else it has. An included file
+// isn't read, and may hold a stylesheet.
+pub fn may_style_by_id(document: Document) -> Bool {
+  var has_include = false
+  document.root.walk(element => {
+    if element.namespace == svg.xinclude_namespace { has_include = true }
+  })
+
+  has_include or has_stylesheet_instruction(document) or class_rules(document.root) is none
+}
+
+fn has_stylesheet_instruction(document: Document) -> Bool {
+  document.before_root.any(piece => piece.starts_with("<?xml-stylesheet"))
+}
+
+// Returns none if there's any other rule, or a link to a stylesheet.
+fn class_rules(root: Element) -> Stylesheet? {
+  var sheet = Stylesheet(), is_understood = true
+  root.walk(element => {
+    if svg.is_editors_note(element) { return }
+    if (element.get("rel") else "").lower_ascii().contains("stylesheet") { is_understood = false }
+    if dom.local_name(element.name) == "style"
+        and not (always_applies(element) and sheet.add(element.own_text())) {
+      is_understood = false
+    }
+  })
+
+  if is_understood { sheet } else { none }
 }
 
 fn is_scripted(element: Element) -> Bool {

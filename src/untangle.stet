@@ -17,7 +17,7 @@ pub data Outcome { drawing: Text, report: Report }
 pub fn untangle(input: [u8]) -> Outcome {
   var document = svg.parse(input)
   before = Census.of(document.root)
-  repeated_ids = ids.make_unique(edit document.root)
+  repeated_ids = make_ids_unique(edit document)
   original_ids = Set.of(ids.defined(document.root).keys())
   dangling_ids = ids.referenced(document.root).difference(original_ids)
 
@@ -39,6 +39,23 @@ pub fn untangle(input: [u8]) -> Outcome {
     drawing: svg.write(document),
     report: Report { kept, repeated_ids, dangling_ids, before, after },
   }
+}
+
+// Returns the ids that were repeated.
+fn make_ids_unique(edit document: Document) -> Set<Text> {
+  // No element loses an id that a rule may pick it by.
+  claim if survey.may_style_by_id(old document) { identical(document, old document) }
+
+  repeats = ids.repeats(document.root).entry_list()
+  repeat = repeats.first() else return Set()
+  if survey.may_style_by_id(document) {
+    fail svg.InvalidDrawing {
+      message: "the id \"{repeat.key}\" is on lines {repeat.value[0]} and {repeat.value[1]}, "
+        + "and a stylesheet may depend on it, so rename one",
+    }
+  }
+
+  ids.make_unique(edit document.root)
 }
 
 fn rewrite(edit document: Document, original_ids: Set<Text>) -> List<Kept> {

@@ -134,6 +134,31 @@ fn leading_link(source: Str) -> Text {
   }
 }
 
+// The name after each # that leads up to a rule's body, as in `#dot:hover{`, without its escapes.
+pub fn ids_in_selectors(source: Str) -> List<Text> {
+  var input = scan.new(source), found = List<Text>(), pending = List<Text>()
+  while input.next() is some(c) {
+    match c {
+      '#' => pending.push(read_name(edit input))
+      '{' => found.append(replace(edit pending, []))
+      ';' | '}' => pending.clear()
+      else => {}
+    }
+  }
+
+  found
+}
+
+fn read_name(edit input: Scanner) -> Text {
+  var name = ""
+  while input.peek_byte() is some(c) and (c == '\\' or css_syntax.is_ident_byte(c)) {
+    next = if input.eat(`\`) { escaped(edit input) } else { input.next() }
+    name.push_char(next else break)
+  }
+
+  name
+}
+
 // A backslash is followed by the character itself, or by its code and an optional space.
 fn escaped(edit input: Scanner) -> Char? {
   var code: u32 = 0, digits = 0
