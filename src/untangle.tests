@@ -187,6 +187,11 @@ test "an element from outside SVG that a viewer acts on keeps its group" {
   expect drawn(body) == body
 }
 
+test "a stylesheet that's named inside the root leaves the drawing as it is" {
+  body = `<?xml-stylesheet type="text/css" href="a.css"?>` + nested
+  expect drawn(body) == body
+}
+
 test "prefixes are followed and kept" {
   source = "<s:svg xmlns:s='{svg.namespace}'><s:g transform='skewX(45)'><s:rect width='1' height='1'/></s:g></s:svg>"
   expect untangle(source).drawing.lines()[1] == `  <s:path d="M0 0 L1 0 L2 1 L1 1 Z"/>`
