@@ -44,3 +44,17 @@ test "an editor's notes are never an obstacle, whatever they're called" {
     expect survey(svg.parse(source)) is :supported(_)
   }
 }
+
+test "an external stylesheet is found between any two tags, and other instructions are harmless" {
+  tags = ["<svg>", "<g>", "<text>", "</text>", "</g>", "<a xmlns='editor'>", "</a>", "</svg>"]
+  at = each(0..=tags.size)
+  (instruction, is_stylesheet) = each(
+    (`<?xml-stylesheet href="a.css"?>`, true),
+    (`<?xpacket end="w"?>`, false),
+    (`<!--<?xml-stylesheet href="a.css"?>-->`, false),
+  )
+
+  document = svg.parse(tags[..at].join("") + instruction + tags[at..].join(""))
+  expect may_style_by_id(document) == is_stylesheet
+  expect (survey(document) is :unsupported(_)) == is_stylesheet
+}
