@@ -35,7 +35,7 @@
 - An id that follows a `#` in any attribute or stylesheet counts as referenced, unless it could be a
   color, as `#face` could and `logo.svg#face` couldn't. In a selector, `#dot:hover` refers to `dot`.
 - A stylesheet has more than plain class rules if it has any other selector, `!important`, an
-  `@import`, a `media` condition or a mistake.
+  `@import`, a `media` condition or a mistake. `<?xml-stylesheet?>` counts anywhere in the file.
 - A definition is removed once all its uses are resolved, and so is an empty `<defs>`. One that was
   never used stays, and so does one that holds a stylesheet, a font, a color profile or an
   animation.

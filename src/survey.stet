@@ -45,9 +45,19 @@ pub fn may_style_by_id(document: Document) -> Bool {
   has_include or has_stylesheet_instruction(document) or class_rules(document.root) is none
 }
 
+// It belongs before the root, but librsvg follows it anywhere.
 fn has_stylesheet_instruction(document: Document) -> Bool {
-  document.before_root.any(piece => piece.starts_with("<?xml-stylesheet"))
+  var is_found = (document.before_root + document.after_root).any(piece => names_stylesheet(piece))
+  document.root.walk(element => {
+    if element.children.any(child => child is :markup(piece) and names_stylesheet(piece)) {
+      is_found = true
+    }
+  })
+
+  is_found
 }
+
+fn names_stylesheet(markup: Str) -> Bool { markup.starts_with("<?xml-stylesheet") }
 
 // Returns none if there's any other rule, or a link to a stylesheet.
 fn class_rules(root: Element) -> Stylesheet? {
