@@ -83,6 +83,46 @@ test "uneven scaling stays outside a stroked shape" {
   expect untangle("<svg stroke='red'>{shape}</svg>").drawing.contains(shape)
 }
 
+fn transformed(transform: Str, contents: Str) -> Text {
+  "<g transform=\"{transform}\">{contents}</g>"
+}
+
+const stroked_line = `<line x2="5" stroke="red"/>`
+
+test "stretches that cancel leave no group" {
+  expect drawn(transformed("scale(2 1)", transformed("scale(0.5 1)", stroked_line))) == stroked_line
+
+  line = `<line x1="1" y1="2" x2="5" y2="2" stroke="red" stroke-width="3"/>`
+  body = transformed("scale(4 1)", transformed("scale(0.5 2)", line))
+  expect drawn(body) == `<line stroke="red" stroke-width="6" x1="2" y1="4" x2="10" y2="4"/>`
+  expect outcome(body).report.format() == "groups: 2 -> 0, uses: 0 -> 0"
+}
+
+test "a kept group cancels nothing, and neither does a shape's own transform" {
+  contents = each(
+    transformed("scale(0.5 1)", stroked_line) + `<line y2="5" stroke="blue"/>`,
+    `<line x2="5" stroke="red" transform="scale(0.5 1)"/>`,
+  )
+
+  body = transformed("scale(2 1)", contents)
+  expect drawn(body) == body
+}
+
+test "a stretch that's nearly cancelled, or stretched again, keeps the innermost group" {
+  inner = "<g id='a' transform='scale(0.5 1)'>{stroked_line}</g>"
+  expect drawn(transformed("scale(2.00000001 1)", inner))
+    == "<g id=\"a\" transform=\"scale(1.000000005 1)\">{stroked_line}</g>"
+  expect drawn(transformed("scale(3 1)", transformed("scale(2 1)", inner)))
+    == "<g id=\"a\" transform=\"scale(3 1)\">{stroked_line}</g>"
+}
+
+test "a group whose stretch is cancelled may still be kept for another reason" {
+  body = transformed("scale(2 1)", transformed("scale(0.5 1)", stroked_line + "<switch/>"))
+  expect drawn(body) == "<g>{stroked_line}<switch/></g>"
+  expect reasons(body)
+    == ["it holds <switch> on line 1, which is unsupported (that kind of element)"]
+}
+
 test "classes are followed, and overridden where a stroke is scaled" {
   sheet = `<style>.a{fill:red}.b{stroke:tan;stroke-width:3}.c{opacity:.5}</style>`
   expect drawn(
