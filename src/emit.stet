@@ -16,7 +16,7 @@ import ./xml/dom { Element, Node }
 pub data Emitter { sheet: read Stylesheet, kept: List<Kept> = [] }
 
 pub fn Emitter.emit_all(edit self, take items: List<Item>, inherited: Style) -> List<Node> {
-  proved require tree.are_inheritable(items)
+  proved require tree.are_inheritable(items), tree.are_fairly_blamed(items)
 
   // Every part is written once, in its turn.
   claim are_shown(tree.all_parts(old items, strokes(inherited, false)), result)
@@ -37,7 +37,7 @@ pub fn Emitter.emit_all(edit self, take items: List<Item>, inherited: Style) -> 
 }
 
 fn Emitter.emit(edit self, take item: Item, inherited: Style) -> Node {
-  proved require tree.is_inheritable(item)
+  proved require tree.is_inheritable(item), tree.is_fairly_blamed(item)
 
   claim are_shown_in(tree.parts_of(old item, strokes(inherited, false)), result)
 

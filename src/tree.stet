@@ -78,6 +78,19 @@ pub spec fn is_explained(item: Item) -> Bool {
   }
 }
 
+// Whether each group that's kept for uneven scaling, at any depth, has uneven scaling.
+pub spec fn is_fairly_blamed(item: Item) -> Bool {
+  match item {
+    :leaf(_, _) => true
+    :group(own, group, children) => are_fairly_blamed(children)
+      and (group.kept_because is not some(:uneven_scale(_)) or not own.transform.is_even())
+  }
+}
+
+pub spec fn are_fairly_blamed(items: [Item]) -> Bool {
+  every item in items { is_fairly_blamed(item) }
+}
+
 // Replaces each needless group by its children. `inherited` is the style around the items.
 pub fn dissolve_all(take items: List<Item>, inherited: Style) -> List<Item> {
   // No shape or intact group is lost, added, opened up or painted out of turn.

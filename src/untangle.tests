@@ -2,6 +2,7 @@ import ./model/artist
 import ./model/links
 import ./model/outline
 import ./model/painter
+import ./model/pen { Pen }
 import ./model/steps as triangles { Name, Step, Tag, Trait }
 
 fn outcome(body: Str) -> Outcome { untangle("<svg>{body}</svg>") }
@@ -603,11 +604,24 @@ test "whatever acts on the drawing without being linked to is there once, wherev
   expect drawn(target + `<use href="#a"/><path id="b"/>`).count(element) == 1
 }
 
+// Each group and use has an entry, in order, and those that blame uneven scaling are right.
+fn check_reasons(drawing: Str, summary: Report) {
+  var are_uneven = List<Bool>()
+  svg.parse(drawing).root.walk(element => if element.name is "g" | "use" {
+    are_uneven.push(Pen {}.inside(element, Map()).is_uneven())
+  })
+
+  expect summary.kept.size == are_uneven.size
+  for at, entry in summary.kept {
+    expect are_uneven[at] or entry.reason is not :uneven_scale(_)
+  }
+}
+
 fn check_against_model(steps: [Step]) {
   source = triangles.drawing(steps)
   Outcome { drawing, report: summary } = untangle(source)
   expect painter.painting(drawing) == painter.painting(source)
-  expect summary.kept.size == drawing.count("<g") + drawing.count("<use")
+  check_reasons(drawing, summary)
   for name in ["a", "b", "c"] {
     if drawing.contains("#{name}") {
       expect drawing.count("id=\"{name}\"") == min(source.count("id='{name}'"), 1)
@@ -642,7 +656,7 @@ fn check_painting(source: Str) {
   Outcome { drawing, report: summary } = untangle(source)
   (before, after) = (painter.painting(source), painter.painting(drawing))
   expect painter.difference(before, after, outline.rounding) is none
-  expect summary.kept.size == drawing.count("<g") + drawing.count("<use")
+  check_reasons(drawing, summary)
 }
 
 test "a drawing with every kind of shape, style and definition paints the same" (seed: u32) {
@@ -650,6 +664,47 @@ test "a drawing with every kind of shape, style and definition paints the same" 
 }
 
 test "so do a thousand that are always tried" { check_painting(artist.drawing(each(0..1000))) }
+
+// Many pairs of these cancel, and so do some threes.
+const stretches: List<Text> = [
+  "scale(2 1)",
+  "scale(0.5 1)",
+  "scale(1 -2)",
+  "matrix(0 1 -1 0 1 0)",
+  "matrix(1 0 1 1 0 0)",
+  "matrix(1 0 -1 1 0 0)",
+]
+
+test "in any three nested groups, each reason is true and a second run finds no more to do" {
+  set_time_limit(120s)
+  neighbor = each(
+    "",
+    `<line y2="1" stroke="tan"/>`,
+    `<polygon points="0 0 1 0 0 1"/>`,
+    `<text stroke="tan">a</text>`,
+    `<line id="pinned" y2="1"/>`,
+    `<image transform="scale(4e11 4e11)"/>`,
+    "<title/>",
+    "<switch/>",
+  )
+
+  (level, is_first) = (each(0..3), each(true, false))
+  for choice in 0..stretches.size.pow(3) {
+    var body: Text = stroked_line
+    for at in 0..3 {
+      if at == level {
+        body = if is_first { neighbor + body } else { body + neighbor }
+      }
+
+      body = transformed(stretches[choice / stretches.size.pow(at) % stretches.size], body)
+    }
+
+    source = "<svg>{body}<a href='#pinned'/></svg>"
+    check_painting(source)
+    once = untangle(source)
+    expect untangle(once.drawing).report.after == once.report.after
+  }
+}
 
 test "damaged input is refused, or gives a drawing that can be read again" (
   position: u16,

@@ -100,6 +100,13 @@ pub fn Pen.length(self, text: Str) -> F64 {
 // The coordinate system.
 pub fn Pen.place(self) -> List<List<F64>> { [copy @matrix[..], [@viewport.x, @viewport.y]] }
 
+// Whether it makes a square into some other figure.
+pub fn Pen.is_uneven(self) -> Bool {
+  [a, b, c, d, _, _] = @matrix
+  (across, down) = (a * a + b * b, c * c + d * d)
+  (across - down).abs() + (a * c + b * d).abs() > 1e-10 * across
+}
+
 fn Pen.has(self, name: Str) -> Bool { @style.get(name) is some(value) and value != "none" }
 
 // A stroke is drawn by a round nib, which the transform makes into this ellipse.
