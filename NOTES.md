@@ -10,8 +10,6 @@
   unique, with a warning. A script that looks for every element with that id would then find one.
 - **Does an XInclude count as an external stylesheet, where an id is repeated?** It's taken to. The
   included file isn't read, and if it has a `#id` rule, making the id unique would break rule 1.
-- **Should a group go if its uneven scaling is cancelled by another?** Each group is judged by its
-  own transform, so one is kept, though a stretch and its opposite could be folded together.
 - **Is 100 MB the right limit for copies?** The spec has none. Without one, a few kilobytes of
   references can use up the memory.
 
@@ -22,8 +20,12 @@
 4. Uneven scaling is never folded into a stroked shape.
 5. Every identifier that's still referenced is still there, exactly once.
 6. Every group that's kept is reported, with the reason.
+7. A group that's reported as kept for uneven scaling has uneven scaling in the output.
 
 ## Other rules
+- A group is judged by the transform that it has once it has taken in the dissolved groups around
+  it, so one whose transform they cancel can go. A kept group cancels nothing, and neither does a
+  shape's own transform.
 - A drawing is taken to stand alone, so a web page's CSS or links into it aren't allowed for.
 - A `<use>` is read as the standards say, even where librsvg would draw nothing for it: its link may
   have spaces around it or %-escapes, and an unknown unit in its size is passed over.

@@ -128,6 +128,61 @@ fn dissolve(take item: Item, inherited: Style) -> List<Item> {
   }
 }
 
+// A group that was kept may since have taken in a transform that cancels its own. So this judges it
+// again by the look that it will be written with, which is known once those around it are settled.
+pub fn reconsider_all(take items: List<Item>, inherited: Style) -> List<Item> {
+  proved require every item in items { is_explained(item) }
+
+  // A group is kept for uneven scaling only if it still has it.
+  claim are_fairly_blamed(result)
+
+  // All that `dissolve_all` promised still holds.
+  claim identical(all_leaves(result), all_leaves(old items))
+  claim every around: Bool { all_parts(result, around) == all_parts(old items, around) }
+  claim every item in result { is_explained(item) }
+  claim if are_inheritable(old items) { are_inheritable(result) }
+
+  var flat = List<Item>()
+  for item in take items { flat.append(reconsider(item, inherited)) }
+
+  flat
+}
+
+fn reconsider(take item: Item, inherited: Style) -> List<Item> {
+  proved require is_explained(item)
+
+  claim are_fairly_blamed(result)
+  claim identical(all_leaves(result), leaves(old item))
+  claim every around: Bool { all_parts(result, around) == parts_of(old item, around) }
+  claim every each in result { is_explained(each) }
+  claim if is_inheritable(old item) { are_inheritable(result) }
+
+  match take item {
+    :leaf(own, leaf) => [:leaf(own, leaf)]
+    :group(own, group, children) => {
+      style = look.cascade(inherited, own.style)
+      kept_because = if group.kept_because is some(why) and surely_holds(why, own) {
+        group.kept_because
+      } else {
+        reason_to_keep(own, children, style)
+      }
+
+      if kept_because is none { return reconsider_all(push_down(own, children), inherited) }
+      [:group(own, Group { shell: group.shell, kept_because }, reconsider_all(children, style))]
+    }
+  }
+}
+
+// Whether a reason is sure to be still true of a group that now has this look.
+fn surely_holds(why: Reason, own: Look) -> Bool {
+  match why {
+    :uneven_scale(_) => not own.transform.is_even()
+    :holds_pinned(_) => not own.is_plain()
+    :extreme_scale => false
+    else => true
+  }
+}
+
 fn push_down(outer: Look, take children: List<Item>) -> List<Item> {
   claim identical(all_leaves(result), all_leaves(old children))
   claim every around: Bool {
@@ -170,6 +225,8 @@ fn reason_to_keep(outer: Look, children: [Item], style: Style) -> Reason? {
   claim if result is none and not outer.is_plain() {
     every child in children { child is not :leaf(_, :pinned(_)) }
   }
+
+  claim if result is some(:uneven_scale(_)) { not outer.transform.is_even() }
 
   for child in children {
     (:leaf(own, _) | :group(own, _, _)) = child

@@ -118,7 +118,8 @@ fn simplify(
     pinned = library.with_dependencies(pinned)
     items = Loader { sheet, library, pinned }.load_all(copy root.children, dom.max_nesting)
     var emitter = Emitter { sheet }
-    attempt.children = emitter.emit_all(tree.dissolve_all(items, style), style)
+    dissolved = tree.reconsider_all(tree.dissolve_all(items, style), style)
+    attempt.children = emitter.emit_all(dissolved, style)
     remaining = ids.referenced(attempt).union(ids.mentioned(attempt).intersection(original_ids))
     if pinned.has_all(remaining) { return (attempt.children, emitter.kept) }
     pinned.add_all(remaining)
