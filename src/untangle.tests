@@ -131,6 +131,19 @@ test "classes are followed, and overridden where a stroke is scaled" {
   ) == sheet + `<path class="b" d="M0 0 L2 0" fill="red" style="stroke-width:6"/><g class="c"/>`
 }
 
+test "a kept group keeps the opacity in its style attribute" {
+  rect = `<rect width="4" height="4"/>`
+  body = "<g fill='red'><g style='opacity:.5;fill:inherit'>{rect}</g></g>"
+  expect drawn(body) == "<g style=\"opacity:.5;fill:red\">{rect}</g>"
+  expect reasons(body) == ["it has opacity"]
+}
+
+test "a shape keeps its blending when its stroke is scaled" {
+  line = `<line x2="5" style="mix-blend-mode:multiply;stroke:red;stroke-width:3"/>`
+  expect drawn(transformed("scale(2)", line))
+    == `<line style="mix-blend-mode:multiply;stroke:red;stroke-width:6" x1="0" y1="0" x2="10" y2="0"/>`
+}
+
 test "a value that a style attribute couldn't hold isn't moved" {
   attribute =
     each(`font-family="'Yahoo!'"`, `fill="url(#a!)"`, `fill="url(#a/*)"`, `fill="url(#a')"`)
