@@ -21,6 +21,7 @@
 5. Every identifier that's still referenced is still there, exactly once.
 6. Every group that's kept is reported, with the reason.
 7. A group that's reported as kept for uneven scaling has uneven scaling in the output.
+8. Setting one property on an element leaves its other properties as they were.
 
 ## Other rules
 - A group is judged by the transform that it has once it has taken in the dissolved groups around

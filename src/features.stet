@@ -142,6 +142,14 @@ pub fn set_property(edit element: Element, name: Str, value: Str, sheet: Stylesh
 
   claim parts.is_restyled(old element, element)
 
+  // No other attribute or declaration is lost, added, changed or moved.
+  claim other_attributes(element, name) == other_attributes(old element, name)
+  claim element.get("style") == (old element).get("style") or any after: List<Declaration> {
+    element.get("style") == css.format(after)
+      and css.parse_declarations((old element).get("style") else "") is some(before)
+      and other_declarations(after, name) == other_declarations(before, name)
+  }
+
   overriding = css_declarations(element, sheet) else panic("unsupported elements are never changed")
   if not overriding.any(each => each.name == name) { return element.set(name, value) }
 
@@ -149,4 +157,12 @@ pub fn set_property(edit element: Element, name: Str, value: Str, sheet: Stylesh
   inline.retain(each => each.name != name)
   inline.push(Declaration { name, value })
   element.set("style", css.format(inline))
+}
+
+spec fn other_attributes(element: Element, name: Str) -> List<Attribute> {
+  element.attributes.filter(each => each.name != name and each.name != "style")
+}
+
+spec fn other_declarations(declarations: [Declaration], name: Str) -> List<Declaration> {
+  declarations.filter(each => each.name != name)
 }

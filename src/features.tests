@@ -40,3 +40,52 @@ test "a property that's set takes effect, wherever it was declared" {
   set_property(edit element, "fill", "tan", sheet())
   expect of(element, sheet()).look.style.get("fill") == "tan"
 }
+
+// Each kind of declaration, with fallbacks, and values that have CSS's own punctuation in them.
+const declarations: List<Text> = [
+  "opacity:.5",
+  "clip-path:url(#a;b)",
+  "mask:url('#A')",
+  "filter:blur(1px) drop-shadow(0 0 2px rgb(0,0,0))",
+  "mix-blend-mode:multiply",
+  "isolation:isolate",
+  "display:none",
+  "vector-effect:non-scaling-stroke",
+  "overflow:visible",
+  "fill:red",
+  "fill:color(display-p3 1 0 0)",
+  "fill-opacity:.25",
+  "stroke:inherit",
+  "stroke-width:3px",
+  "stroke-dasharray:1, 2",
+  "marker:url(data:image/svg+xml;base64,QQ==)",
+  "font-family:'A;  b:/*c*/', Serif",
+  "-inkscape-font-specification:'Sans Bold'",
+  "stop-color:#ABC",
+  "unheard-of:1",
+]
+
+fn check_setting(tag: Str, name: Str, inline: [Text]) {
+  attributes = "id='a' opacity='.7' class='blue' {name}='old' color='tan'"
+  before = svg.parse("<svg><{tag} {attributes} style=\"{inline.join(" ; ")}\"/></svg>").root.first()
+  var element = before
+  set_property(edit element, name, "new", sheet())
+
+  others = inline.filter(each => each.cut(':').0 != name)
+  expect element.get("style") == (others + ["{name}:new"]).join(";")
+  element.attributes.retain(each => each.name != "style")
+  expect element == svg.parse("<svg><{tag} {attributes}/></svg>").root.first()
+}
+
+test "setting a property leaves every other as it was, on any element" {
+  for tag in ["g", "use", "path", "line", "text", "image", "mask", "linearGradient"] {
+    for name in ["fill", "stroke", "stroke-width", "font-family", "marker-end"] {
+      check_setting(tag, name, declarations)
+    }
+  }
+}
+
+test "and whichever others there are, in any order" (choices: List<u8>) {
+  inline = choices.map(choice => declarations[Int(choice) % declarations.size])
+  check_setting("g", "stroke", inline)
+}

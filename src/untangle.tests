@@ -144,6 +144,28 @@ test "a shape keeps its blending when its stroke is scaled" {
     == `<line style="mix-blend-mode:multiply;stroke:red;stroke-width:6" x1="0" y1="0" x2="10" y2="0"/>`
 }
 
+test "whatever is given a style or a transform keeps its other declarations" {
+  tag = each("g", "use", "line", "text", "image", "mask")
+  declaration = each(
+    "opacity:.5",
+    "clip-path:url(#a)",
+    "mask:url(#a)",
+    "filter:blur(1px)",
+    "mix-blend-mode:multiply",
+    "isolation:isolate",
+    "display:none",
+    "vector-effect:non-scaling-stroke",
+    "fill-opacity:.5",
+    "cursor:pointer",
+  )
+
+  // The title keeps a group.
+  element = "<{tag} style='stroke:inherit;{declaration};stroke-width:3'><title/></{tag}>"
+  output = drawn("<g stroke='red' transform='scale(2)'>{element}</g>")
+  style = (try output.cut_text("style=\"").1).cut('"').0.split(';').list()
+  expect style.size == 3 and style.has(declaration) and style.has("stroke:red")
+}
+
 test "a value that a style attribute couldn't hold isn't moved" {
   attribute =
     each(`font-family="'Yahoo!'"`, `fill="url(#a!)"`, `fill="url(#a/*)"`, `fill="url(#a')"`)
