@@ -208,6 +208,12 @@ test "definitions keep what they inherited, and take no transform" {
     == `<mask x="1" fill="red" color="tan"/><linearGradient color="tan"/>`
 }
 
+test "a definition's CSS variable keeps its name" {
+  rect = `<rect fill="var(--Ink)"/>`
+  expect drawn("<g fill='red'><mask style='--Ink:white;fill:inherit'>{rect}</mask></g>")
+    == "<mask style=\"--Ink:white;fill:red\">{rect}</mask>"
+}
+
 test "a gradient keeps the font that its ems refer to" {
   expect drawn(`<g font-size="9"><linearGradient x2="1em"/></g>`)
     == `<linearGradient x2="1em" font-size="9"/>`
