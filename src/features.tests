@@ -63,6 +63,11 @@ const declarations: List<Text> = [
   "-inkscape-font-specification:'Sans Bold'",
   "stop-color:#ABC",
   "unheard-of:1",
+  "--ink:red",
+  "--Ink:Tan",
+  "--STROKE:var(--Ink)",
+  "--é_1:[a;B: c]",
+  "--empty:",
 ]
 
 fn check_setting(tag: Str, name: Str, inline: [Text]) {
