@@ -13,10 +13,15 @@ pub fn parse_declarations(source: Str) -> List<Declaration>? {
   for part in css_syntax.split_outside(text, ";") {
     if part.is_empty() { continue }
     (name, value) = part.cut(':')
-    declarations.push(Declaration { name: name.trim().lower_ascii(), value: (try value).trim() })
+    declarations.push(Declaration { name: property_name(name.trim()), value: (try value).trim() })
   }
 
   declarations
+}
+
+// Case matters only in a variable's name, such as `--Ink`.
+fn property_name(name: Str) -> Text {
+  if name.starts_with("--") { name } else { name.lower_ascii() }
 }
 
 const not_in_strings = ascii_set("\{\}\n\r")
