@@ -1,22 +1,15 @@
 # Notes
 
 ## Open questions
-- **Does "stay intact" cover what's inside the group?** It's taken to. Nothing inside such a group
-  is simplified, so a drawing that's wrapped in one clipped group hardly changes. The group itself
-  may take on the transform and styles of dissolved groups around it.
-- **May uneven scaling move to a stroked shape's `transform` attribute?** That would look the same,
-  but it could be called folding, so the group that has the scaling is kept instead.
 - **Should a script also cause a repeated id to be refused?** Only stylesheets do, so the id is made
   unique, with a warning. A script that looks for every element with that id would then find one.
 - **Does an XInclude count as an external stylesheet, where an id is repeated?** It's taken to. The
   included file isn't read, and if it has a `#id` rule, making the id unique would break rule 1.
-- **Is 100 MB the right limit for copies?** The spec has none. Without one, a few kilobytes of
-  references can use up the memory.
 
 ## Rules that must always hold
 1. A run that succeeds never changes how the drawing looks, even if ids are repeated.
 2. Shapes are painted in exactly the same order, and none is lost or added.
-3. A group with opacity, clipping or an unsupported feature stays intact.
+3. A group with opacity, clipping or an unsupported feature stays intact, and so do its contents.
 4. Uneven scaling is never folded into a stroked shape.
 5. Every identifier that's still referenced is still there, exactly once.
 6. Every group that's kept is reported, with the reason.
@@ -24,6 +17,9 @@
 8. Setting one property on an element leaves its other properties as they were.
 
 ## Other rules
+- An intact group may itself take on the transform and styles of dissolved groups around it.
+- A group's uneven scaling doesn't move to a stroked shape's `transform` attribute. The group is
+  kept instead.
 - A group is judged by the transform that it has once it has taken in the dissolved groups around
   it, so one whose transform they cancel can go. A kept group cancels nothing, and neither does a
   shape's own transform.
