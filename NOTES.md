@@ -1,20 +1,22 @@
 # Notes
 
 ## Open questions
-- **Should a script also cause a repeated id to be refused?** Only stylesheets do, so the id is made
-  unique, with a warning. A script that looks for every element with that id would then find one.
-- **Does an XInclude count as an external stylesheet, where an id is repeated?** It's taken to. The
-  included file isn't read, and if it has a `#id` rule, making the id unique would break rule 1.
+- **With `--deep`, is a `<use>` of a missing id or of another file "unsupported", for the rule on
+  bounding boxes?** It's taken not to be, so its group is opened. The `<use>` stays, and gains no
+  tilt, so the box is the same.
 
 ## Rules that must always hold
 1. A run that succeeds never changes how the drawing looks, even if ids are repeated.
 2. Shapes are painted in exactly the same order, and none is lost or added.
 3. A group with opacity, clipping or an unsupported feature stays intact, and so do its contents.
+   The only exception is a group that `--deep` opens.
 4. Uneven scaling is never folded into a stroked shape.
 5. Every identifier that's still referenced is still there, exactly once.
 6. Every group that's kept is reported, with the reason.
 7. A group that's reported as kept for uneven scaling has uneven scaling in the output.
 8. Setting one property on an element leaves its other properties as they were.
+9. With `--deep`, each shape is under the same effects as in the original, nested in the same order
+   and in the same coordinates. Shapes that shared an effect still share it, and no others join.
 
 ## Other rules
 - An intact group may itself take on the transform and styles of dissolved groups around it.
@@ -35,6 +37,7 @@
   color, as `#face` could and `logo.svg#face` couldn't. In a selector, `#dot:hover` refers to `dot`.
 - A stylesheet has more than plain class rules if it has any other selector, `!important`, an
   `@import`, a `media` condition or a mistake. `<?xml-stylesheet?>` counts anywhere in the file.
+- Where an id is repeated, an XInclude counts as an external stylesheet. A script alone doesn't.
 - A definition is removed once all its uses are resolved, and so is an empty `<defs>`. One that was
   never used stays, and so does one that holds a stylesheet, a font, a color profile or an
   animation.
@@ -58,3 +61,18 @@
 - Nesting deeper than 4,096, counting references, is refused. So is a DOCTYPE that declares anything
   but plain-text entities, or whose entities make the file over 100 times as long.
 - `--out` may not be the input file, even one that standard input is redirected from.
+
+## With `--deep`
+- `isolation` and `enable-background` count as blending.
+- A clip, mask or filter is wholly in user space only if its region and its contents both are, and
+  so is each clip, mask, filter or template that its own element names. A CSS function such as
+  `blur()` or `circle()` isn't, nor is an animated definition, or a filter that reads `FillPaint`
+  or `StrokePaint`.
+- A quarter turn tilts, and a half turn or a flip doesn't. Each `transform` attribute is judged by
+  itself, so two tilts that cancel still count. So does one that's hidden, or in a definition.
+- A gradient's stops and a filter's steps don't count as unsupported, and an animation does.
+- A `<use>` with an effect that can't be resolved is reported with what stopped it. The bounding box
+  comes first.
+- If a `<use>` declares XLink itself, that and its XLink attributes go with the link.
+- The limit on nesting counts the whole of each copy, even what stays intact in it. So `--deep` may
+  refuse a drawing that's accepted without it.
