@@ -10,7 +10,12 @@ import ./tree { Group, Item }
 import ./xml/dom { Element, Node }
 
 // `pinned` has the ids that the output will refer to.
-pub data Loader { sheet: read Stylesheet, library: read Library, pinned: read Set<Text> }
+pub data Loader {
+  sheet: read Stylesheet,
+  library: read Library,
+  pinned: read Set<Text>,
+  is_deep: Bool,
+}
 
 // The parts that some nodes paint, in order, down to a depth of `room`.
 pub spec fn Loader.parts_in(self, nodes: [Node], is_stroked_around: Bool, room: Int) -> List<Part> {
@@ -80,10 +85,14 @@ fn Loader.load(self, take element: Element, room: Size) -> Item {
 
   claim if succeeds { tree.is_inheritable(result) }
 
-  // A group with an effect or an unsupported feature becomes one leaf, which is never opened.
+  // A group with an unsupported feature becomes one leaf, which is never opened. So does one with
+  // an effect, unless `--deep` opens it.
   claim if succeeds and svg.kind_of(old element) is :group {
     found = features.of(old element, @sheet)
-    if found.effects.size + found.unsupported.size > 0 {
+    if not found.unsupported.is_empty()
+        or (not @is_deep and not found.effects.is_empty())
+        or found.effects.has(:hidden)
+        or found.effects.has(:vector_effect) {
       result is :leaf(_, :whole(kept, _) | :pinned(kept) | :unsupported(kept, _))
         and identical(kept, old element)
     }
@@ -102,7 +111,9 @@ fn Loader.load(self, take element: Element, room: Size) -> Item {
   if kind is :symbol or @is_pinned(element) { return :leaf(own, :pinned(element)) }
   if kind is :shape { return :leaf(own, :shape(element)) }
   if kind is :text | :image { return :leaf(own, :whole(element, none)) }
-  if not effects.is_empty() { return :leaf(own, :whole(element, Reason.effects(effects))) }
+  if effects.any(effect => not (@is_deep and effect.may_open and kind is :group)) {
+    return :leaf(own, :whole(element, Reason.effects(effects)))
+  }
 
   if kind is :use {
     return match @library.resolve(element) {
@@ -112,11 +123,13 @@ fn Loader.load(self, take element: Element, room: Size) -> Item {
   }
 
   children = @load_all(replace(edit element.children, []), room - 1)
-  :group(
-    own,
-    Group { shell: element, kept_because: attached.first().map(name => Reason.own(name)) },
-    children,
-  )
+  kept_because: Reason? = if effects.is_empty() {
+    attached.first().map(name => Reason.own(name))
+  } else {
+    Reason.effects(effects)
+  }
+
+  :group(own, Group { shell: element, kept_because }, children)
 }
 
 fn Loader.is_pinned(self, element: Element) -> Bool {

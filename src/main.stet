@@ -1,13 +1,15 @@
-// untangle [FILE] [--out FILE]
+// untangle [FILE] [--out FILE] [--deep]
 import cli
 import io
 import system
 import ./untangle { untangle }
 
 // Removes needless groups from an SVG drawing, and says why each of the others was kept.
+// For example, to clear out a clipped frame too: untangle --deep logo.svg -o simple.svg
 data Options {
   file: cli.FileOrDash?,  // the drawing to read, or else standard input
   out: cli.FileOrDash?,   // write the new drawing here, and not to standard output
+  deep: Bool,             // also untangle inside opacity, clipping, masks, filters and blending
 }
 
 Options is cli.Cli { file as "FILE", out as "-o --out" }
@@ -45,7 +47,10 @@ fn main() -> u8 {
     return report_error(2, "--out would replace the original drawing")
   }
 
-  outcome = untangle(input.bytes) catch e { return report_error(1, e.message) }
+  outcome = untangle(input.bytes, is_deep: options.deep) catch e {
+    return report_error(1, e.message)
+  }
+
   io.save_or_print(options.out?.path(), add => add(outcome.drawing)) catch e {
     return report_error(3, "the drawing wasn't written: {e}")
   }

@@ -51,3 +51,16 @@ test "a repeated id that a stylesheet may style is refused" with scenarios {
     expect run_command("-o old.svg", input: input) == refused and read_file("old.svg") == "old"
   })
 }
+
+test "only --deep untangles inside a group with an effect, and the help says so" with scenarios {
+  input = `<svg><g opacity=".5"><g fill="red"><path/></g></g></svg>`
+  with_tool(() => {
+    expect run_command("--deep", input: input) == CommandResult {
+      stdout: "<svg>\n  <g opacity=\".5\">\n    <path fill=\"red\"/>\n  </g>\n</svg>\n",
+      stderr: reasons,
+    }
+
+    expect run_command("", input: input).stderr.ends_with("groups: 2 -> 2, uses: 0 -> 0\n")
+    expect run_command("--help").stdout.contains("untangle --deep logo.svg")
+  })
+}

@@ -14,14 +14,15 @@ import ./xml/dom { Document, Element, Node }
 
 pub data Outcome { drawing: Text, report: Report }
 
-pub fn untangle(input: [u8]) -> Outcome {
+// With `is_deep`, a group that has to stay for its effects has its contents untangled.
+pub fn untangle(input: [u8], is_deep: Bool = false) -> Outcome {
   var document = svg.parse(input)
   before = Census.of(document.root)
   repeated_ids = make_ids_unique(edit document)
   original_ids = Set.of(ids.defined(document.root).keys())
   dangling_ids = ids.referenced(document.root).difference(original_ids)
 
-  kept = rewrite(edit document, original_ids) catch TooDeep(_) {
+  kept = rewrite(edit document, original_ids, is_deep) catch TooDeep(_) {
     fail svg.InvalidDrawing {
       message: "groups and references are nested more than {dom.max_nesting} deep",
     }
@@ -58,7 +59,7 @@ fn make_ids_unique(edit document: Document) -> Set<Text> {
   ids.make_unique(edit document.root)
 }
 
-fn rewrite(edit document: Document, original_ids: Set<Text>) -> List<Kept> {
+fn rewrite(edit document: Document, original_ids: Set<Text>, is_deep: Bool) -> List<Kept> {
   // Only the root's contents change, and they still show all that they did.
   claim identical(document, Document {
     ..old document,
@@ -71,6 +72,7 @@ fn rewrite(edit document: Document, original_ids: Set<Text>) -> List<Kept> {
         (old document).root,
         sheet,
         Library((old document).root, sheet),
+        is_deep,
         document.root.children,
       )
       :unsupported(_) => identical(document, old document)
@@ -80,7 +82,7 @@ fn rewrite(edit document: Document, original_ids: Set<Text>) -> List<Kept> {
   match survey.survey(document) {
     :supported(sheet) => {
       (children, entries) =
-        simplify(document.root, sheet, Library(document.root, sheet), original_ids)
+        simplify(document.root, sheet, Library(document.root, sheet), original_ids, is_deep)
       document.root.children = children
       entries
     }
@@ -90,11 +92,19 @@ fn rewrite(edit document: Document, original_ids: Set<Text>) -> List<Kept> {
 
 // Whether the nodes show each of the root's parts once and in order, with each intact group's
 // contents unchanged, and no uneven transform folded into a shape that has or inherits a stroke.
-spec fn shows_the_same(root: Element, sheet: Stylesheet, library: Library, nodes: [Node]) -> Bool {
+spec fn shows_the_same(
+  root: Element,
+  sheet: Stylesheet,
+  library: Library,
+  is_deep: Bool,
+  nodes: [Node],
+) -> Bool {
   is_stroked = parts.strokes(features.of(root, sheet).look.style, false)
   any pinned: Set<Text> {
     parts.are_shown(
-      Loader { sheet, library, pinned }.parts_in(root.children, is_stroked, dom.max_nesting),
+      Loader { sheet, library, pinned, is_deep }.parts_in(
+        root.children, is_stroked, dom.max_nesting,
+      ),
       nodes,
     )
   }
@@ -107,8 +117,9 @@ fn simplify(
   sheet: Stylesheet,
   library: Library,
   original_ids: Set<Text>,
+  is_deep: Bool,
 ) -> (List<Node>, List<Kept>) {
-  claim if succeeds { shows_the_same(root, sheet, library, result.0) }
+  claim if succeeds { shows_the_same(root, sheet, library, is_deep, result.0) }
 
   style = features.of(root, sheet).look.style
   var pinned = ids.referenced(root)
@@ -116,7 +127,7 @@ fn simplify(
   var attempt = Element { ..root, children: [] }
   loop {
     pinned = library.with_dependencies(pinned)
-    items = Loader { sheet, library, pinned }.load_all(copy root.children, dom.max_nesting)
+    items = Loader { sheet, library, pinned, is_deep }.load_all(copy root.children, dom.max_nesting)
     var emitter = Emitter { sheet }
     dissolved = tree.reconsider_all(tree.dissolve_all(items, style), style)
     attempt.children = emitter.emit_all(dissolved, style)

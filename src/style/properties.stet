@@ -4,14 +4,15 @@ import /src/geometry/numbers
 import ./css
 
 // Something that's done to an element as a whole, so that it can't be shared among its children.
-pub table Effect | noun: Str          | uses_coordinates: Bool {
-  opacity        | "opacity"          | false
-  clipping       | "clipping"         | true
-  mask           | "a mask"           | true
-  filter         | "a filter"         | true
-  blending       | "its own blending" | false
-  hidden         | "display: none"    | false
-  vector_effect  | "a vector effect"  | true
+// `may_open` says whether `--deep` may untangle what's under it.
+pub table Effect | noun: Str          | uses_coordinates: Bool | may_open: Bool {
+  opacity        | "opacity"          | false                  | true
+  clipping       | "clipping"         | true                   | false
+  mask           | "a mask"           | true                   | false
+  filter         | "a filter"         | true                   | false
+  blending       | "its own blending" | false                  | true
+  hidden         | "display: none"    | false                  | false
+  vector_effect  | "a vector effect"  | true                   | false
 }
 
 pub type Meaning =
