@@ -23,6 +23,8 @@ test "a group with effects stays, even around nothing, and its contents are unta
     (`opacity=".5"`, "it has opacity"),
     (`style="mix-blend-mode:multiply"`, "it has its own blending"),
     (`style="isolation:isolate;opacity:.5"`, "it has its own blending and opacity"),
+    (`clip-path="url(#a)"`, "it has clipping"),
+    (`mask="url(#a)" filter="blur(1px)"`, "it has a mask and a filter"),
     (`opacity=".5" aria-label="eye"`, "it has opacity"),
   )
 
@@ -99,4 +101,186 @@ test "whatever else was intact still is, and is reported as it was" {
 
   expect outcome(body) == untangle("<svg>{body}</svg>")
   expect drawn(body).contains(faded)
+}
+
+test "a clipped frame is cleared out, but only with --deep" {
+  start = `<clipPath id="frame"><rect width="30" height="30"/></clipPath>`
+    + `<g id="Logo" clip-path="url(#frame)">`
+  body = start
+    + `<g id="Mark" transform="translate(5 5)"><g fill="red"><circle cx="4" cy="4" r="3"/></g></g>`
+    + `<g id="Word" transform="rotate(90)"><path d="M10 -10 L20 -10 L20 -20 Z"/></g></g>`
+  expect drawn(body)
+    == start + `<circle cx="9" cy="9" r="3" fill="red"/><path d="M10 10 L10 20 L20 20 Z"/></g>`
+  expect totals(body) == "groups: 4 -> 1, uses: 0 -> 0"
+
+  shallow = untangle("<svg>{body}</svg>")
+  expect shallow.drawing.lines().map(line => line.trim()).join("") == "<svg>{body}</svg>"
+  expect shallow.report.after.groups == 4
+}
+
+const fade = `<mask id="fade"><rect width="30" height="30" fill="white"/></mask>`
+
+fn masked(contents: Str) -> Text { "{fade}<g mask=\"url(#fade)\">{contents}</g>" }
+
+test "a masked group is opened if nothing in it tilts" {
+  body = `<defs><circle id="dot" cx="5" cy="5" r="4"/></defs>`
+    + masked(`<g fill="green"><use href="#dot" x="10" y="20"/></g>`)
+  expect drawn(body) == masked(`<circle cx="15" cy="25" r="4" fill="green"/>`)
+  expect totals(body) == "groups: 2 -> 1, uses: 1 -> 0"
+}
+
+const tilted = `<g transform="rotate(45 20 20)"><circle cx="20" cy="20" r="10"/></g>`
+
+test "it stays intact if something does, and the report says what" {
+  expect drawn(masked(tilted)) == masked(tilted)
+  expect reasons(masked("\n{tilted}")) == [
+    "it has a mask, and its bounding box could change, since <g> on line 2 has a transform that tilts",
+    "it's inside <g> on line 1, which stays intact",
+  ]
+}
+
+// Whether the group with this attribute is left intact around `contents`, for its bounding box.
+fn is_held(attribute: Str, contents: Str, definitions: Str = "") -> Bool {
+  body = "<g {attribute}>{contents}{nested}</g><defs>{definitions}</defs>"
+  is_blamed = reasons(body)[0].contains("bounding box")
+  expect is_blamed == drawn(body).contains("{contents}{nested}</g>")
+  is_blamed
+}
+
+const in_user_space = `<clipPath id="c"/><mask id="m" maskUnits="userSpaceOnUse"/>`
+  + `<filter id="f" filterUnits="userSpaceOnUse"/><style>.c{clip-path:url(#c)}.b{mask:url(#b)}</style>`
+
+test "an effect that's wholly in user space doesn't mind a tilt" {
+  (attribute, definition) = each(
+    (`opacity=".5" clip-path="url(#c)" mask="url(#m)" filter="url(#f)"`, ""),
+    (`class="c" clip-path="circle(9px)" mask="none"`, ""),
+    (`class="b" style="mask: URL( '#m' )"`, `<mask id="b"/>`),
+    (`filter="url(#f) url(#f)"`, ""),
+    (`clip-path="url(#a)"`, `<clipPath id="a" clipPathUnits="userSpaceOnUse" class="c"/>`),
+    (`clip-path="url(#a)"`, `<clipPath id="a" clip-path="url(#a)"/>`),
+    (
+      `mask="url(#a)"`,
+      `<mask id="a" maskUnits="userSpaceOnUse" maskContentUnits="userSpaceOnUse"/>`,
+    ),
+    (
+      `mask="url(#a)"`,
+      `<mask id="a" maskUnits="userSpaceOnUse" style="mask-type:alpha"><path mask="url(#b)"/></mask>`,
+    ),
+    (
+      `filter="url(#a)"`,
+      `<filter id="a" filterUnits="userSpaceOnUse" primitiveUnits="userSpaceOnUse" href="#f"/>`,
+    ),
+  )
+
+  expect not is_held(attribute, tilted + "<switch/>", in_user_space + definition)
+}
+
+test "any other counts as sized by the box" {
+  (attribute, definition) = each(
+    (`clip-path="url(#a)"`, `<clipPath id="a" clipPathUnits="objectBoundingBox"/>`),
+    (`clip-path="url(#a)"`, `<clipPath id="a" clip-path="inset(1%)"/>`),
+    (
+      `clip-path="url(#a)"`,
+      `<clipPath id="a" style="clip-path:url(#b)"/><clipPath id="b" clip-path="url(#d)"/><clipPath id="d" clip-path="url(#a)" clipPathUnits="objectBoundingBox"/>`,
+    ),
+    (`clip-path="url(#a)"`, `<clipPath id="a"><set attributeName="clipPathUnits"/></clipPath>`),
+    (`clip-path="url(#c)"`, `<set href="#c" attributeName="clipPathUnits"/>`),
+    (`clip-path="url(#a)"`, `<clipPath id="a" xmlns="other"/>`),
+    (`clip-path="url(#missing)"`, ""),
+    (`clip-path="url(#m)"`, ""),
+    (`clip-path="url(other.svg#c)"`, ""),
+    (`clip-path="url(#c) fill-box"`, ""),
+    (`clip-path="url(#c) url(#c)"`, ""),
+    (`clip-path="url(#c)" style="clip-path:circle(50%)"`, ""),
+    (`clip-path="url(#c)" class="b"`, `<mask id="b"/>`),
+    (`mask="url(#a)"`, `<mask id="a" maskContentUnits="userSpaceOnUse"/>`),
+    (
+      `mask="url(#a)"`,
+      `<mask id="a" maskUnits="userSpaceOnUse" maskContentUnits="objectBoundingBox"/>`,
+    ),
+    (`mask="url(#a)"`, `<mask id="a" maskUnits="userSpaceOnUse" class="b"/><mask id="b"/>`),
+    (`filter="url(#a)"`, `<filter id="a"/>`),
+    (
+      `filter="url(#a)"`,
+      `<filter id="a" filterUnits="userSpaceOnUse" primitiveUnits="objectBoundingBox"/>`,
+    ),
+    (
+      `filter="url(#a)"`,
+      `<filter id="a" filterUnits="userSpaceOnUse" xlink:href="#b"/><filter id="b" primitiveUnits="objectBoundingBox"/>`,
+    ),
+    (
+      `filter="url(#a)"`,
+      `<filter id="a" filterUnits="userSpaceOnUse"><feBlend in2="FillPaint"/></filter>`,
+    ),
+    (`filter="url(#f) blur(1px)"`, ""),
+  )
+
+  expect is_held(attribute, tilted, in_user_space + definition)
+  expect not is_held(attribute, "", in_user_space + definition)
+}
+
+const blurred = `filter="blur(1px)"`
+
+test "a transform tilts unless horizontal lines stay horizontal and vertical ones vertical" {
+  (transform, does_tilt) = each(
+    ("rotate(90)", true),
+    ("rotate(.001)", true),
+    ("skewX(1)", true),
+    ("skewY(1)", true),
+    ("matrix(0 1 1 0 0 0)", true),
+    ("rotate(180 3 4)", false),
+    ("scale(-1 2) translate(3)", false),
+    ("rotate(30) rotate(-30)", false),
+  )
+
+  tag = each("g", "path", "text", "image", "use", "clipPath")
+  expect is_held(blurred, "<g><{tag} transform=\"{transform}\"/></g>") == does_tilt
+}
+
+test "the group's own tilt doesn't count, nor one around it, but that of a group inside does" {
+  turned = "<g {blurred} transform=\"rotate(9)\">{nested}</g>"
+  expect drawn(turned) == "<g {blurred} transform=\"rotate(9)\">{folded}</g>"
+  expect drawn("<g transform='rotate(90)'><g {blurred}>{nested}</g></g>")
+    == "<g {blurred} transform=\"matrix(0 1 -1 0 0 0)\">{folded}</g>"
+  expect is_held(blurred, turned)
+}
+
+test "each group that's sized by its box is judged by its own contents" {
+  expect drawn("<g opacity='.5'><g {blurred}>{nested}</g><g><g {blurred}>{tilted}</g></g></g>")
+    == "<g opacity=\".5\"><g {blurred}>{folded}</g><g {blurred}>{tilted}</g></g>"
+}
+
+test "a tilt or anything unsupported counts wherever it is, even at the end of several uses" {
+  hazard = each(
+    tilted,
+    "<g display=\"none\">{tilted}</g>",
+    "<switch/>",
+    "<tspan/>",
+    `<path stroke-width="1em"/>`,
+    `<path transform="rotate(9deg)"/>`,
+    `<text><tspan font-size="2em"/></text>`,
+    `<path><set/></path>`,
+    `<path id="animated"/>`,
+    `<use href="#plain" x="10%"/>`,
+  )
+
+  others = `<path id="plain"/><set href="#animated"/>`
+  expect is_held(blurred, "<g>{hazard}</g>", others)
+
+  // The uses in `b` and `c` go round in a circle.
+  chain = "<symbol id='a'><use href='#b'/></symbol><g id='b'><use href='#c'/><use href='#d'/></g>"
+    + "<g id='c'><use href='#b'/></g><g id='d'>{hazard}</g>"
+  expect is_held(blurred, "<use href=\"#{each("a", "b", "c", "d")}\"/>", others + chain)
+}
+
+test "what's understood is no hazard, even if it has to stay" {
+  contents = each(
+    `<linearGradient gradientTransform="rotate(9)"><stop/></linearGradient>`,
+    `<filter><feOffset/></filter>`,
+    `<title>a</title><metadata><unknown/></metadata>`,
+    `<text><tspan>a</tspan></text>`,
+    `<use href="#missing"/><use href="other.svg#a"/><use href="#circle"/>`,
+  )
+
+  expect not is_held(blurred, contents, `<g id="circle"><use href="#circle"/></g>`)
 }

@@ -1,10 +1,12 @@
 // Sorts a drawing's elements into groups and leaves.
+import ./boxes { Boxes }
 import ./features { Features }
 import ./parts { Part, as_part, strokes }
 import ./reason { Reason }
 import ./reuse { Library }
 import ./style/css { Stylesheet }
 import ./style/look { Look }
+import ./style/properties { Effect }
 import ./svg
 import ./tree { Group, Item }
 import ./xml/dom { Element, Node }
@@ -14,7 +16,8 @@ pub data Loader {
   sheet: read Stylesheet,
   library: read Library,
   pinned: read Set<Text>,
-  is_deep: Bool,
+  boxes: read Boxes?,         // This is none unless groups with effects are to be opened.
+  is_searched: Bool = false,  // A group around here has been found to hold no hazard to its box.
 }
 
 // The parts that some nodes paint, in order, down to a depth of `room`.
@@ -90,7 +93,7 @@ fn Loader.load(self, take element: Element, room: Size) -> Item {
   claim if succeeds and svg.kind_of(old element) is :group {
     found = features.of(old element, @sheet)
     if not found.unsupported.is_empty()
-        or (not @is_deep and not found.effects.is_empty())
+        or (@boxes is none and not found.effects.is_empty())
         or found.effects.has(:hidden)
         or found.effects.has(:vector_effect) {
       result is :leaf(_, :whole(kept, _) | :pinned(kept) | :unsupported(kept, _))
@@ -111,8 +114,9 @@ fn Loader.load(self, take element: Element, room: Size) -> Item {
   if kind is :symbol or @is_pinned(element) { return :leaf(own, :pinned(element)) }
   if kind is :shape { return :leaf(own, :shape(element)) }
   if kind is :text | :image { return :leaf(own, :whole(element, none)) }
-  if effects.any(effect => not (@is_deep and effect.may_open and kind is :group)) {
-    return :leaf(own, :whole(element, Reason.effects(effects)))
+  inner = match @open(element, effects) {
+    :opened(is_searched) => Loader { ..self, is_searched }
+    :intact(reason) => return :leaf(own, :whole(element, reason))
   }
 
   if kind is :use {
@@ -122,7 +126,7 @@ fn Loader.load(self, take element: Element, room: Size) -> Item {
     }
   }
 
-  children = @load_all(replace(edit element.children, []), room - 1)
+  children = inner.load_all(replace(edit element.children, []), room - 1)
   kept_because: Reason? = if effects.is_empty() {
     attached.first().map(name => Reason.own(name))
   } else {
@@ -130,6 +134,21 @@ fn Loader.load(self, take element: Element, room: Size) -> Item {
   }
 
   :group(own, Group { shell: element, kept_because }, children)
+}
+
+type Opening = opened(is_searched: Bool) | intact(Reason)
+
+// Whether these effects let an element's contents be untangled.
+fn Loader.open(self, element: Element, effects: [Effect]) -> Opening {
+  if effects.is_empty() { return :opened(@is_searched) }
+  known = @boxes else return :intact(:effects(effects))
+  if svg.kind_of(element) is :use or effects.any(effect => not effect.may_open) {
+    return :intact(:effects(effects))
+  }
+
+  if @is_searched or not known.is_sized_by_box(element) { return :opened(@is_searched) }
+  if known.hazard_in(element) is some(hazard) { return :intact(:bounding_box(effects, hazard)) }
+  :opened(true)
 }
 
 fn Loader.is_pinned(self, element: Element) -> Bool {

@@ -4,6 +4,7 @@ import ./xml/dom { Element }
 
 pub type Reason =
   | effects(List<Effect>)
+  | bounding_box(List<Effect>, Hazard)
   | unsupported(feature: Text)
   | referenced
   | own(feature: Text)
@@ -14,6 +15,9 @@ pub type Reason =
   | inside(Mention)
   | whole_drawing(feature: Text)
   | unresolved(Unresolved)
+
+// Why untangling a group's contents could change its bounding box.
+pub type Hazard = tilted(Mention) | unsupported(Mention)
 
 // Why a copy can't stand in for the target of a <use>.
 pub table Unresolved | explanation: Str {
@@ -28,7 +32,9 @@ pub table Unresolved | explanation: Str {
 
 pub fn Reason.explain(self) -> Text {
   match self {
-    :effects(effects) => "it has {effects.map(effect => effect.noun).join(" and ")}"
+    :effects(effects) => "it has {nouns(effects)}"
+    :bounding_box(effects, hazard) =>
+      "it has {nouns(effects)}, and its bounding box could change, since {hazard.explain()}"
     :unsupported(feature) => "it has an unsupported feature ({feature})"
     :referenced => "its id is still referenced"
     :own(feature) => "its {feature} can't be moved to its contents"
@@ -42,6 +48,15 @@ pub fn Reason.explain(self) -> Text {
     :inside(parent) => "it's inside {parent.with_line()}, which stays intact"
     :whole_drawing(feature) => "the drawing has {feature}, which may depend on its structure"
     :unresolved(obstacle) => obstacle.explanation
+  }
+}
+
+fn nouns(effects: [Effect]) -> Text { effects.map(effect => effect.noun).join(" and ") }
+
+fn Hazard.explain(self) -> Text {
+  match self {
+    :tilted(element) => "{element.with_line()} has a transform that tilts"
+    :unsupported(element) => "{element.with_line()} is unsupported"
   }
 }
 

@@ -18,9 +18,9 @@ const bytes_per_element = 100
 
 // The elements that have ids, and what's known about those that a <use> names.
 pub type Library {
-  elements: Map<Text, read Element>,
-  scoped: Set<Text>,    // These rely on a namespace or an xml: setting that's declared around them.
-  animated: Set<Text>,  // An animation names these, and wouldn't reach a copy.
+  pub readonly elements: Map<Text, read Element>,
+  scoped: Set<Text>,  // These rely on a namespace or an xml: setting that's declared around them.
+  pub readonly animated: Set<Text>,  // An animation names these, and wouldn't reach a copy.
   verdicts: Map<Text, Verdict>,
 }
   claim every id, element in @elements { element.get("id") == id }
@@ -222,7 +222,7 @@ fn is_only_needed_once(element: Element) -> Bool {
 }
 
 // The id that a <use> names, or none for any other element.
-fn target_id(element: Element) -> Text? {
+pub fn target_id(element: Element) -> Text? {
   if svg.kind_of(element) is :use { ids.fragment(try svg.link(element)) } else { none }
 }
 
@@ -238,14 +238,10 @@ pub fn Library.resolve(self, reference: Element) -> Resolution {
       and identical(group.children, reference.children + [Node.element(copy_of(target))])
   }
 
-  id = target_id(reference) else return :kept(:unresolved(:missing))
-  verdict = @verdicts.get(id) else return :kept(:unresolved(:missing))
-  if verdict.obstacle is some(obstacle) { return :kept(:unresolved(obstacle)) }
+  if @reason_to_keep(reference) is some(reason) { return :kept(reason) }
+  id = target_id(reference) else panic("a use without a target is kept")
   target = @elements.get(id) else panic("only elements are judged")
-  if obstacle_in_size(reference, target) is some(obstacle) { return :kept(:unresolved(obstacle)) }
-  if scope_of(reference) is some(name) { return :kept(:unsupported(name)) }
-  [some(x), some(y)] = ["x", "y"].map(name => numbers.parse_length(reference.get(name) else "0"))
-    else return :kept(:unsupported("a position that isn't in user units"))
+  (x, y) = position(reference) else panic("a use without a position is kept")
 
   var group = reference
   group.rename("g")
@@ -261,6 +257,25 @@ pub fn Library.resolve(self, reference: Element) -> Resolution {
 
   group.children.push(:element(copy_of(target)))
   :resolved(group)
+}
+
+// Why a <use> can't be resolved.
+pub fn Library.reason_to_keep(self, reference: Element) -> Reason? {
+  id = target_id(reference) else return :unresolved(:missing)
+  verdict = @verdicts.get(id) else return :unresolved(:missing)
+  if verdict.obstacle is some(obstacle) { return :unresolved(obstacle) }
+  target = @elements.get(id) else panic("only elements are judged")
+  if obstacle_in_size(reference, target) is some(obstacle) { return :unresolved(obstacle) }
+  if scope_of(reference) is some(name) { return :unsupported(name) }
+  if position(reference) is none { return :unsupported("a position that isn't in user units") }
+  none
+}
+
+fn position(reference: Element) -> (F64, F64)? {
+  (
+    try numbers.parse_length(reference.get("x") else "0"),
+    try numbers.parse_length(reference.get("y") else "0"),
+  )
 }
 
 // An attribute of a <use> that would change how its copy is read. A declaration of XLink is simply

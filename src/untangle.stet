@@ -1,4 +1,5 @@
 // The whole job, from the bytes of one drawing to the text of another.
+import ./boxes { Boxes }
 import ./emit { Emitter }
 import ./features
 import ./ids
@@ -100,9 +101,10 @@ spec fn shows_the_same(
   nodes: [Node],
 ) -> Bool {
   is_stroked = parts.strokes(features.of(root, sheet).look.style, false)
+  known: Boxes? = if is_deep { Boxes(library, sheet) } else { none }
   any pinned: Set<Text> {
     parts.are_shown(
-      Loader { sheet, library, pinned, is_deep }.parts_in(
+      Loader { sheet, library, pinned, boxes: known }.parts_in(
         root.children, is_stroked, dom.max_nesting,
       ),
       nodes,
@@ -122,12 +124,14 @@ fn simplify(
   claim if succeeds { shows_the_same(root, sheet, library, is_deep, result.0) }
 
   style = features.of(root, sheet).look.style
+  known: Boxes? = if is_deep { Boxes(library, sheet) } else { none }
   var pinned = ids.referenced(root)
   pinned.retain(id => not library.is_reused(id))
   var attempt = Element { ..root, children: [] }
   loop {
     pinned = library.with_dependencies(pinned)
-    items = Loader { sheet, library, pinned, is_deep }.load_all(copy root.children, dom.max_nesting)
+    items =
+      Loader { sheet, library, pinned, boxes: known }.load_all(copy root.children, dom.max_nesting)
     var emitter = Emitter { sheet }
     dissolved = tree.reconsider_all(tree.dissolve_all(items, style), style)
     attempt.children = emitter.emit_all(dissolved, style)

@@ -73,6 +73,10 @@ spec fn keeps_squares(a: F64, b: F64, c: F64, d: F64) -> Bool {
 // Whether it leaves the sides of a rectangle parallel to the axes.
 pub fn Matrix.keeps_axes(self) -> Bool { (@b == 0.0 and @c == 0.0) or (@a == 0.0 and @d == 0.0) }
 
+// Whether a horizontal or a vertical line doesn't stay so. A quarter turn tilts, and a flip
+// doesn't.
+pub fn Matrix.tilts(self) -> Bool { @b != 0.0 or @c != 0.0 }
+
 // Whether it neither turns, skews nor mirrors.
 pub fn Matrix.is_upright(self) -> Bool { @b == 0.0 and @c == 0.0 and @a > 0.0 and @d > 0.0 }
 

@@ -7,9 +7,9 @@ import ./css
 // `may_open` says whether `--deep` may untangle what's under it.
 pub table Effect | noun: Str          | uses_coordinates: Bool | may_open: Bool {
   opacity        | "opacity"          | false                  | true
-  clipping       | "clipping"         | true                   | false
-  mask           | "a mask"           | true                   | false
-  filter         | "a filter"         | true                   | false
+  clipping       | "clipping"         | true                   | true
+  mask           | "a mask"           | true                   | true
+  filter         | "a filter"         | true                   | true
   blending       | "its own blending" | false                  | true
   hidden         | "display: none"    | false                  | false
   vector_effect  | "a vector effect"  | true                   | false
@@ -166,6 +166,14 @@ fn after_url(value: Str) -> Str? {
   link = inside.trim()
   is_valid = is_quoted(link) or (not link.is_empty() and link.find_in(needs_quotes) is none)
   if is_valid { rest?.trim() } else { none }
+}
+
+// The link in each url(), if the value has one or more and nothing else.
+pub fn only_urls(value: Str) -> List<Text>? {
+  lower = value.lower_ascii()
+  var rest = try after_url(lower)
+  while not rest.is_empty() { rest = try after_url(rest) }
+  css.urls(value)
 }
 
 fn is_quoted(text: Str) -> Bool {

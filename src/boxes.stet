@@ -1,0 +1,177 @@
+// A clip, a mask or a filter may be sized by its group's bounding box. A viewer works that out from
+// the boxes of the group's children, so it can shrink when a tilt is folded into one of them.
+import ./features
+import ./ids
+import ./reason { Hazard, mention }
+import ./reuse { Library }
+import ./style/css { Stylesheet }
+import ./style/properties
+import ./svg
+import ./xml/dom { Element }
+
+pub type Boxes {
+  library: read Library,
+  sheet: read Stylesheet,
+  boxed: Map<Text, Bool> = Map(),      // The definitions that aren't wholly in user space.
+  hazards: Map<Text, Hazard> = Map(),  // The targets of uses that have or lead to a hazard.
+}
+
+pub fn Boxes.new(library: Library, sheet: Stylesheet) -> Boxes {
+  from library, sheet
+
+  var boxes = Boxes { library, sheet }
+  boxes.find_boxed()
+  boxes.find_hazards()
+  boxes
+}
+
+// Whether it has a clip, a mask or a filter that isn't defined in this file wholly in user space.
+pub fn Boxes.is_sized_by_box(self, element: Element) -> Bool {
+  definitions = @definitions_of(element) else return true
+  definitions.any(id => @boxed.has(id))
+}
+
+// Something in a group, or in the targets of its uses, that's tilted or unsupported.
+pub fn Boxes.hazard_in(self, group: Element) -> Hazard? {
+  var targets = List<Text>()
+  if @search_inside(group, edit targets) is some(hazard) { return hazard }
+  @hazards.get(try targets.first_where(id => @hazards.has(id)))
+}
+
+fn Boxes.find_boxed(edit self) {
+  var users = Map<Text, List<Text>>()
+  for id, element in @library.elements {
+    if svg.kind_of(element) is not :definition { continue }
+    match @relied_on(element) {
+      some(others) => for other in others { users.get_or_insert(other, []).push(id) }
+      none => @boxed[id] = true
+    }
+  }
+
+  spread(edit @boxed, users)
+}
+
+fn Boxes.find_hazards(edit self) {
+  var users = Map<Text, List<Text>>()
+  for id, element in @library.elements {
+    if not @library.is_reused(id) { continue }
+    var targets = List<Text>()
+    if @search(element, edit targets) is some(hazard) { @hazards[id] = hazard }
+    for target in targets { users.get_or_insert(target, []).push(id) }
+  }
+
+  spread(edit @hazards, users)
+}
+
+// Gives what was found in each element to those that use it, and so on, even round a circle.
+fn spread<T: Copy>(edit found: Map<Text, T>, users: Map<Text, List<Text>>) {
+  var waiting = found.keys()
+  while waiting.pop() is some(id) {
+    for user in users.get(id) else continue {
+      if found.has(user) { continue }
+      found[user] = copy found[id]
+      waiting.push(user)
+    }
+  }
+}
+
+// The ids of an element's clip, mask and filters, or none if one isn't defined in this file.
+fn Boxes.definitions_of(self, element: Element) -> List<Text>? {
+  declarations = try features.css_declarations(element, @sheet)
+  var found = List<Text>()
+  for (name, tag) in [("clip-path", "clipPath"), ("mask", "mask"), ("filter", "filter")] {
+    in_css = declarations.last_where(each => each.name == name)
+    value = (in_css?.value[..] else element.get(name) else continue).trim()
+    if value == "none" { continue }
+    links = try properties.only_urls(value)
+    if links.size > 1 and name != "filter" { return none }
+    for link in links { found.push(try @id_of(link, tag)) }
+  }
+
+  found
+}
+
+// The id that a link leads to, if that's a definition with this tag.
+fn Boxes.id_of(self, link: Str, tag: Str) -> Text? {
+  id = try ids.fragment(link)
+  target = try @library.elements.get(id)
+  if svg.kind_of(target) is :definition and dom.local_name(target.name) == tag { id } else { none }
+}
+
+// A definition is wholly in user space if those that this returns are. If it returns none, it
+// isn't.
+fn Boxes.relied_on(self, definition: Element) -> List<Text>? {
+  if not is_in_user_space(definition) or @is_animated(definition) { return none }
+  var others = try @definitions_of(definition)
+  if svg.link(definition) is some(template) {
+    others.push(try @id_of(template, dom.local_name(definition.name)))
+  }
+
+  others
+}
+
+const user_space = "userSpaceOnUse"
+
+fn is_in_user_space(definition: Element) -> Bool {
+  match dom.local_name(definition.name) {
+    "clipPath" => (definition.get("clipPathUnits") else user_space) == user_space
+    "mask" => definition.get("maskUnits") == user_space
+      and (definition.get("maskContentUnits") else user_space) == user_space
+    "filter" => definition.get("filterUnits") == user_space
+      and (definition.get("primitiveUnits") else user_space) == user_space
+      and not reads_paint(definition)
+    else => false
+  }
+}
+
+// The group's fill or stroke may be a gradient that's laid out on its box.
+fn reads_paint(filter: Element) -> Bool {
+  var is_found = false
+  filter.walk(
+    step => if ["in", "in2"].any(name => step.get(name) is some("FillPaint" | "StrokePaint")) {
+      is_found = true
+    }
+  )
+
+  is_found
+}
+
+fn Boxes.is_animated(self, element: Element) -> Bool {
+  (element.get("id") is some(id) and @library.animated.has(id))
+    or element.children.any(child => child is :element(inner) and svg.kind_of(inner) is :animation)
+}
+
+// Looks at an element and all that's in it, and adds the targets of the uses that it passes.
+fn Boxes.search(self, element: Element, edit targets: List<Text>) -> Hazard? {
+  kind = svg.kind_of(element)
+  if kind is :label | :metadata { return none }
+
+  found = features.of(element, @sheet)
+  if kind is :unknown | :animation
+      or not found.unsupported.is_empty()
+      or @is_animated(element)
+      or (kind is :use
+        and @library.reason_to_keep(element) is some(:unsupported(_) | :unresolved(:unsupported))) {
+    return :unsupported(mention(element))
+  }
+
+  if found.look.transform.tilts() { return :tilted(mention(element)) }
+
+  // A gradient's stops and a filter's steps are of no kind that's known, and have no box.
+  if kind is :gradient or dom.local_name(element.name) == "filter" { return none }
+  @search_inside(element, edit targets)
+}
+
+fn Boxes.search_inside(self, parent: Element, edit targets: List<Text>) -> Hazard? {
+  if reuse.target_id(parent) is some(id) { targets.push(id) }
+  for child in parent.children {
+    :element(element) = child else continue
+    if svg.kind_of(element) is :text_part and svg.kind_of(parent) is not :text | :text_part {
+      return :unsupported(mention(element))
+    }
+
+    if @search(element, edit targets) is some(hazard) { return hazard }
+  }
+
+  none
+}
