@@ -284,3 +284,80 @@ test "what's understood is no hazard, even if it has to stay" {
 
   expect not is_held(blurred, contents, `<g id="circle"><use href="#circle"/></g>`)
 }
+
+test "a use with an effect becomes a group around a copy of its target" {
+  frame = `<clipPath id="frame"><rect width="30" height="30"/></clipPath>`
+  body = frame
+    + `<defs><circle id="dot" cx="25" cy="5" r="8"/></defs>`
+    + "\n"
+    + `<use href="#dot" x="4" y="10" fill="red" clip-path="url(#frame)"/>`
+  expect drawn(body)
+    == frame
+      + `<g fill="red" clip-path="url(#frame)" transform="translate(4 10)"><circle cx="25" cy="5" r="8"/></g>`
+  expect outcome(body).report.format()
+    == "line 2: kept <g>: it has clipping\ngroups: 0 -> 1, uses: 1 -> 0"
+}
+
+// Has `#a` stand for the target, ahead of the uses.
+fn with_target(target: Str, uses: Str) -> Text { "<defs><g id=\"a\">{target}</g></defs>{uses}" }
+
+test "the group has the use's other attributes in order, and its title" {
+  reference =
+    `<use id="u" width="9" transform="scale(2)" xlink:href="#a" y="3" class="k" height="9" `
+      + `xlink:title="t" opacity=".5" href="#a" data-n="1"><title>Eye</title></use>`
+  expect drawn(with_target(nested, reference))
+    == `<g id="u" transform="scale(2) translate(0 3)" class="k" xlink:title="t" opacity=".5" data-n="1">`
+      + "<title>Eye</title>{folded}</g>"
+}
+
+test "a declaration of XLink goes with the link" {
+  reference =
+    `<use xmlns:l="http://www.w3.org/1999/xlink" l:href="#a" l:type="simple" opacity=".5"/>`
+  expect drawn(with_target(nested, reference)) == "<g opacity=\".5\">{folded}</g>"
+}
+
+test "a use and its target each keep their own effect, in a copy too" {
+  body = `<defs><g id="a" opacity=".2"><path/></g><use id="b" href="#a" opacity=".3"/></defs>`
+    + `<g fill="red"><use href="#b" opacity=".4"/></g>`
+  expect drawn(body)
+    == `<g opacity=".4" fill="red"><g opacity=".3"><g opacity=".2"><path/></g></g></g>`
+}
+
+test "a use stays if its group would be intact for its bounding box" {
+  (target, cause) = each(
+    (tilted, "<g> on line 1 has a transform that tilts"),
+    ("<a/>", "<a> on line 1 is unsupported"),
+  )
+  body = "<use href=\"#a\" {blurred}/>" + with_target(target, "")
+  expect drawn(body) == body
+  expect reasons(body)[0] == "it has a filter, and its bounding box could change, since {cause}"
+}
+
+test "its target's own tilt counts, and its own doesn't" {
+  body = "<use href=\"#a\" {blurred}/><defs><path id=\"a\" transform=\"rotate(9)\"/></defs>"
+  expect drawn(body) == body
+  expect drawn(with_target(nested, "<use href='#a' {blurred} transform='rotate(9)'/>"))
+    == "<g {blurred} transform=\"rotate(9)\">{folded}</g>"
+}
+
+test "every other reason for keeping a use still applies" {
+  (attribute, rest, reason) = each(
+    (` display="none"`, `<path id="a"/>`, "it has opacity and display: none"),
+    (` vector-effect="non-scaling-stroke"`, `<path id="a"/>`, "it has opacity and a vector effect"),
+    (` id="u"`, `<path id="a"/><path aria-owns="u"/>`, "its id is still referenced"),
+    (` xml:lang="tr"`, `<path id="a"/>`, "it has an unsupported feature (xml:lang)"),
+    (
+      ` x="1%"`,
+      `<path id="a"/>`,
+      "it has an unsupported feature (a position that isn't in user units)",
+    ),
+    (` width="0"`, `<path id="a"/>`, "its width or height may hide its target"),
+    ("", "", "its target isn't in this file"),
+    ("", `<g id="a"><use href="#a"/></g>`, "its references go round in a circle"),
+    ("", `<symbol id="a"/>`, "its target is a symbol that may clip or resize its contents"),
+    ("", `<path id="a" fill="context-fill"/>`, "its target has an unsupported feature"),
+  )
+
+  body = "<use href=\"#a\" opacity=\".5\"{attribute}/>{rest}"
+  expect drawn(body) == body and reasons(body)[0] == reason
+}

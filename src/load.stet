@@ -120,8 +120,8 @@ fn Loader.load(self, take element: Element, room: Size) -> Item {
   }
 
   if kind is :use {
-    return match @library.resolve(element) {
-      :resolved(group) => @load(group, room - 1)
+    return match @library.resolve(element, has_effects: not effects.is_empty()) {
+      :resolved(group) => inner.load(group, room - 1)
       :kept(reason) => :leaf(own, :whole(element, reason))
     }
   }
@@ -142,9 +142,7 @@ type Opening = opened(is_searched: Bool) | intact(Reason)
 fn Loader.open(self, element: Element, effects: [Effect]) -> Opening {
   if effects.is_empty() { return :opened(@is_searched) }
   known = @boxes else return :intact(:effects(effects))
-  if svg.kind_of(element) is :use or effects.any(effect => not effect.may_open) {
-    return :intact(:effects(effects))
-  }
+  if effects.any(effect => not effect.may_open) { return :intact(:effects(effects)) }
 
   if @is_searched or not known.is_sized_by_box(element) { return :opened(@is_searched) }
   if known.hazard_in(element) is some(hazard) { return :intact(:bounding_box(effects, hazard)) }

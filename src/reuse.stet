@@ -228,7 +228,7 @@ pub fn target_id(element: Element) -> Text? {
 
 pub type Resolution = resolved(Element) | kept(Reason)
 
-pub fn Library.resolve(self, reference: Element) -> Resolution {
+pub fn Library.resolve(self, reference: Element, has_effects: Bool = false) -> Resolution {
   // The group holds what the <use> did, and one copy of the element that it names.
   claim if result is :resolved(group) {
     svg.kind_of(group) is :group
@@ -246,8 +246,14 @@ pub fn Library.resolve(self, reference: Element) -> Resolution {
   var group = reference
   group.rename("g")
   group.attributes.retain(
-    each => each.name is not "x" | "y" | "width" | "height" | "href" and not svg.is_for_xlink(each)
+    each => each.name is not "x" | "y" | "width" | "height" and not svg.is_link(each)
   )
+
+  // A group with effects stays, so it keeps an xlink:title. But no group may declare the prefix.
+  if not has_effects or reference.attributes.any(each => each.declares_namespace()) {
+    group.attributes.retain(each => not svg.is_for_xlink(each))
+  }
+
   if x != 0.0 or y != 0.0 {
     group.set(
       "transform",
