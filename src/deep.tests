@@ -1,4 +1,5 @@
 // What `--deep` opens, and what it leaves. src/untangle.tests compares it with the model.
+import ./svg
 import ./untangle { Outcome, untangle }
 
 fn outcome(body: Str) -> Outcome { untangle("<svg>{body}</svg>", is_deep: true) }
@@ -360,4 +361,44 @@ test "every other reason for keeping a use still applies" {
 
   body = "<use href=\"#a\" opacity=\".5\"{attribute}/>{rest}"
   expect drawn(body) == body and reasons(body)[0] == reason
+}
+
+// Definitions in which each level has faded uses of the one below, and a use of the top one.
+fn tower(levels: Int, uses_per_level: Int) -> Text {
+  var body = `<defs><path id="n0"/>`
+  for level in 0..levels {
+    uses = "<use href='#n{level}' opacity='.5'/>".repeat(uses_per_level)
+    body.add("<g id='n{level + 1}'>{uses}</g>")
+  }
+
+  "{body}</defs><use href='#n{levels}' opacity='.5'/>"
+}
+
+test "the limits on size and nesting count the copies that only --deep makes" {
+  set_time_limit(120s)
+  expect reasons(tower(80, 10)).last() == "it stands for too many elements to copy"
+  expect totals(tower(1364, 1)) == "groups: 1364 -> 1365, uses: 1365 -> 0"
+  expect outcome(tower(1365, 1)) fails svg.InvalidDrawing { .. }
+
+  reference = each(`<use href="#a" opacity=".5"/>`, `<g opacity=".5"><use href="#a"/></g>`)
+  body = with_target("<image href='{"a".repeat(1_000_000)}'/>", reference.repeat(101))
+  expect reasons(body).last() == "copies of its target would make the drawing too large"
+}
+
+fn nest(attribute: Str, depth: Int, contents: Str) -> Text {
+  "<g {attribute}>".repeat(depth) + contents + "</g>".repeat(depth)
+}
+
+test "the limit on nesting counts what stays intact in a copy" {
+  set_time_limit(120s)
+
+  // A target is measured once, and here that's done for a use at the top.
+  start = with_target(nest("display='none'", 2000, "<path/>"), "<use href='#a'/>")
+  deepest = start + nest("opacity='.5'", 2092, "<use href='#a'/>")
+  expect svg.parse(outcome(deepest).drawing).root.depth() == 4094
+
+  too_deep = start + nest("opacity='.5'", 2093, "<use href='#a'/>")
+  expect outcome(too_deep) fails svg.InvalidDrawing { message }
+    and message == "groups and references are nested more than 4096 deep"
+  expect untangle("<svg>{too_deep}</svg>").report.after.uses == 1
 }

@@ -121,7 +121,11 @@ fn Loader.load(self, take element: Element, room: Size) -> Item {
 
   if kind is :use {
     return match @library.resolve(element, has_effects: not effects.is_empty()) {
-      :resolved(group) => inner.load(group, room - 1)
+      :resolved(group) => {
+        // What stays intact in the copy isn't loaded, so it wouldn't be counted otherwise.
+        if @boxes is not none and group.depth() > room - 1 { fail TooDeep {} }
+        inner.load(group, room - 1)
+      }
       :kept(reason) => :leaf(own, :whole(element, reason))
     }
   }

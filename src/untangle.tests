@@ -660,12 +660,15 @@ fn check_reasons(drawing: Str, summary: Report) {
 
 fn check_against_model(steps: [Step]) {
   source = triangles.drawing(steps)
-  Outcome { drawing, report: summary } = untangle(source)
-  expect painter.painting(drawing) == painter.painting(source)
-  check_reasons(drawing, summary)
-  for name in ["a", "b", "c"] {
-    if drawing.contains("#{name}") {
-      expect drawing.count("id=\"{name}\"") == min(source.count("id='{name}'"), 1)
+  before = painter.painting(source)
+  for is_deep in [false, true] {
+    Outcome { drawing, report: summary } = untangle(source, is_deep)
+    expect painter.painting(drawing) == before
+    check_reasons(drawing, summary)
+    for name in ["a", "b", "c"] {
+      if drawing.contains("#{name}") {
+        expect drawing.count("id=\"{name}\"") == min(source.count("id='{name}'"), 1)
+      }
     }
   }
 }
@@ -694,10 +697,12 @@ test "so does each mix of a group, a shape in it and a reference to either" {
 }
 
 fn check_painting(source: Str) {
-  Outcome { drawing, report: summary } = untangle(source)
-  (before, after) = (painter.painting(source), painter.painting(drawing))
-  expect painter.difference(before, after, outline.rounding) is none
-  check_reasons(drawing, summary)
+  before = painter.painting(source)
+  for is_deep in [false, true] {
+    Outcome { drawing, report: summary } = untangle(source, is_deep)
+    expect painter.difference(before, painter.painting(drawing), outline.rounding) is none
+    check_reasons(drawing, summary)
+  }
 }
 
 test "a drawing with every kind of shape, style and definition paints the same" (seed: u32) {
@@ -747,6 +752,33 @@ test "in any three nested groups, each reason is true and a second run finds no 
   }
 }
 
+const effects: List<Text> = [
+  "",
+  `opacity=".5"`,
+  `style="mix-blend-mode:multiply"`,
+  `clip-path="url(#clip)"`,
+  `clip-path="url(#half)"`,
+  `mask="url(#veil)"`,
+]
+
+const placings: List<Text> = ["translate(3 -5)", "scale(-2 1)", "rotate(37 5 9)"]
+
+fn circle(radius: Int) -> Text { "<circle data-was='circle' r='{radius}'/>" }
+
+test "each mix of effects on a group, a use and its target keeps its order, place and box" {
+  (outer, reused, inner) = (each(0..effects.size), each(0..effects.size), each(0..effects.size))
+  for choice in 0..placings.size.pow(3) {
+    at = [1, 3, 9].map(step => "transform='{placings[choice / step % 3]}'")
+    check_painting(
+      `<svg><clipPath id="clip"/><clipPath id="half" clipPathUnits="objectBoundingBox"/><mask id="veil"/>`
+        + "<defs><g id='a' transform='scale(1 -1)' {effects[inner]}>"
+        + "<g {at[0]}>{stroked_line}{circle(4)}</g></g></defs>"
+        + "<g fill='red' {at[1]}><g {effects[outer]}><g transform='scale(2 2)'>{circle(1)}"
+        + "<use href='#a' x='7' y='-4' {at[2]} {effects[reused]}/></g></g>{circle(2)}</g></svg>"
+    )
+  }
+}
+
 test "damaged input is refused, or gives a drawing that can be read again" (
   position: u16,
   new_byte: u8?,
@@ -760,6 +792,6 @@ test "damaged input is refused, or gives a drawing that can be read again" (
 
   at = Int(position) % input.size
   if new_byte is some(byte) { input[at] = byte } else { input.truncate(at) }
-  drawing = untangle(input).drawing catch _ { return }
+  drawing = untangle(input, is_deep: each(false, true)).drawing catch _ { return }
   _ = svg.parse(drawing)
 }

@@ -61,6 +61,8 @@ HEAD = """<svg xmlns="http://www.w3.org/2000/svg" viewBox="-80 -80 160 160" {}>
 <clipPath id="half" clipPathUnits="objectBoundingBox"><rect width=".5" height="1"/></clipPath>
 <mask id="veil"><circle r="28" fill="silver"/></mask>
 <filter id="shift"><feOffset dx="5" dy="3"/></filter>
+<mask id="pane" maskUnits="userSpaceOnUse" x="-20" y="-20"><circle r="28" fill="silver"/></mask>
+<filter id="slide" filterUnits="userSpaceOnUse" x="-20" y="-20"><feOffset dx="5" dy="3"/></filter>
 <marker id="dot"><rect width="3" height="2"/></marker>
 </defs>
 """
@@ -232,8 +234,30 @@ def foreign_drawings():
         yield plain_drawing('<g id="outer"><circle r="9"/></g>' + place.format(element))
 
 
-def check(source):
-    run = subprocess.run([os.environ["PROGRAM"]], input=source, capture_output=True, check=True)
+def layered_drawings():
+    """Each effect on a group, with each on a use in it, over contents that are tilted or not.
+
+    librsvg 2.54 leaves a target's own transform out of its use's bounding box, against the
+    standards. So the transform is one level down here, and the model tries it on the target.
+    """
+    effects = [
+        'opacity=".6"', 'style="mix-blend-mode:multiply"', 'clip-path="url(#clip)"',
+        'clip-path="url(#half)"', 'mask="url(#veil)"', 'mask="url(#pane)"', 'filter="url(#shift)"',
+        'filter="url(#slide)"',
+    ]
+    transforms = ["scale(-1 1)", "rotate(37)"]
+    for outer, inner, transform in itertools.product(effects, effects, transforms):
+        yield plain_drawing(
+            f'<defs><g id="a"><g transform="{transform}"><circle cx="5" r="20"/>'
+            '<rect width="30" height="9" fill="gold"/></g></g></defs>'
+            f'<g transform="translate(9 -5)" fill="teal"><g {outer}><g transform="scale(1.3)">'
+            f'<circle cx="-9" r="15" fill="red"/><use href="#a" x="7" y="-4" {inner}/></g></g></g>'
+        )
+
+
+def check(source, options):
+    command = [os.environ["PROGRAM"], *options]
+    run = subprocess.run(command, input=source, capture_output=True, check=True)
     assert differences(source, run.stdout) == 0, "the picture changed"
 
     elements = list(ElementTree.fromstring(run.stdout).iter())
@@ -251,9 +275,11 @@ if __name__ == "__main__":
         painted_drawings(),
         misspelled_drawings(),
         foreign_drawings(),
+        layered_drawings(),
     )
     for number, source in enumerate(drawings):
-        try:
-            check(source.encode())
-        except AssertionError as failure:
-            sys.exit(f"drawing {number}: {failure}\n{source}")
+        for options in [[], ["--deep"]]:
+            try:
+                check(source.encode(), options)
+            except AssertionError as failure:
+                sys.exit(f"drawing {number} {options}: {failure}\n{source}")

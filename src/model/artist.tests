@@ -48,6 +48,7 @@ const common_styles: List<Text> = [
 const rare_styles: List<Text> = [
   "opacity:.6",
   "opacity:1",
+  "mix-blend-mode:multiply",
   "display:none",
   "visibility:hidden",
   "fill:bogus",
@@ -62,8 +63,11 @@ const definitions: List<(Text, Text, Text)> = [
   ("pattern", "", "stroke"),
   ("marker", "", "marker-mid"),
   ("clipPath", "", "clip-path"),
+  ("clipPath", `clipPathUnits="objectBoundingBox"`, "clip-path"),
   ("mask", "", "mask"),
+  ("mask", `maskUnits="userSpaceOnUse"`, "mask"),
   ("filter", "", "filter"),
+  ("filter", `filterUnits="userSpaceOnUse"`, "filter"),
 ]
 
 const symbols: List<Text> = [

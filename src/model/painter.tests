@@ -19,6 +19,10 @@ data Canvas {
   open_uses: List<Text> = [],
   open_definitions: List<Text> = [],
   marks: List<Mark> = [],
+
+  // What the current element covers so far, in its own coordinates. Each child adds the corners of
+  // its own box, as in a browser, so a tilted child adds more than it covers.
+  extent: List<Spot> = [],
 }
 
 // Describes all that's painted, in order.
@@ -59,8 +63,9 @@ fn Canvas.paint(edit self, element: Element, outer: Pen) {
 
   properties = pen.properties_of(element, @sheet)
   if properties.get("display") == "none" { return }
-  inner = outer.inside(element, properties)
+  inner = placed(element, outer.inside(element, properties))
   layers = @begin_layers(properties, inner)
+  outer_extent = replace(edit @extent, [])
   if outline.of(element, inner.viewport) is some(path) {
     @paint_shape(element, path, inner)
   } else if element.name is "text" | "tspan" | "image" {
@@ -70,7 +75,43 @@ fn Canvas.paint(edit self, element: Element, outer: Pen) {
   }
 
   @paint_children(element, inner)
+  box = bounding_box(@extent)
+  if @is_sized_by_box(properties) {
+    @marks.push(Mark { words: "box", numbers: [box.coordinates()] })
+  }
+
+  own = placed(element, Pen { viewport: outer.viewport }.inside(element, properties))
+  @extent = outer_extent + box.transformed(own.matrix).spots
   for _ in 0..layers { @marks.push(Mark { words: "end" }) }
+}
+
+// The `x` and `y` of a <use> end its transform, so they move its clip too.
+fn placed(element: Element, inner: Pen) -> Pen {
+  if element.name != "use" { return inner }
+  corner = outline.spot(element, "x", "y", inner.viewport)
+  inner.transformed([1.0, 0.0, 0.0, 1.0, corner.x, corner.y])
+}
+
+// The corners of the upright rectangle around the spots.
+fn bounding_box(spots: [Spot]) -> Outline {
+  (xs, ys) = (spots.map(p => p.x), spots.map(p => p.y))
+  var box = Outline {}
+  for x in [xs.min(), xs.max()] {
+    for y in [ys.min(), ys.max()] {
+      box.spots.push(Spot { x: x else continue, y: y else continue })
+    }
+  }
+
+  box
+}
+
+fn Canvas.is_sized_by_box(self, properties: Properties) -> Bool {
+  ["clip-path", "mask", "filter"].any(name => {
+    link = (properties.get(name) else return false).trim_prefix("url(").trim_suffix(")")
+    definition = (@targets.get(link) else return false).element
+    definition.attributes.any(each => each.value == "objectBoundingBox")
+      or (name != "clip-path" and definition.get("{name}Units") is none)
+  })
 }
 
 fn Canvas.paint_children(edit self, element: Element, inner: Pen) {
@@ -82,12 +123,13 @@ fn Canvas.paint_children(edit self, element: Element, inner: Pen) {
 // Returns how many effects apply to the element as a whole.
 fn Canvas.begin_layers(edit self, properties: Properties, inner: Pen) -> Int {
   var count = 0
-  for name in ["opacity", "systemLanguage", "clip-path", "mask", "filter", "vector-effect"] {
+  everywhere = ["opacity", "mix-blend-mode", "systemLanguage"]
+  for name in everywhere[..] + ["clip-path", "mask", "filter", "vector-effect"] {
     value = properties.get(name) else continue
     if value is "1" | "none" { continue }
     count += 1
     @marks.push(Mark { words: "begin {name}: {value}" })
-    if name is not "opacity" | "systemLanguage" { @paint_definition(value, inner) }
+    if not everywhere.has(name) { @paint_definition(value, inner) }
   }
 
   count
@@ -96,14 +138,15 @@ fn Canvas.begin_layers(edit self, properties: Properties, inner: Pen) -> Int {
 fn Canvas.paint_shape(edit self, element: Element, path: Outline, inner: Pen) {
   // `data-was` has the name that the shape started with.
   was = element.get("data-was") else element.name
-  placed = path.transformed(inner.matrix)
+  @extent.extend(path.spots)
+  drawn = path.transformed(inner.matrix)
   @marks.push(Mark {
     words: "{element.get("data-step") else "?"} {was} {path.closed_parts} {inner.shape_style()}",
     numbers: [
       if figures.has_no_start(was) and inner.dashes().is_empty() {
-        placed.moments()
+        drawn.moments()
       } else {
-        placed.coordinates()
+        drawn.coordinates()
       },
       inner.nib(),
       inner.dashes(),
@@ -116,6 +159,7 @@ fn Canvas.paint_shape(edit self, element: Element, path: Outline, inner: Pen) {
 // Text, an image and a definition are all laid out in their own coordinates.
 fn Canvas.paint_in_place(edit self, label: Str, element: Element, inner: Pen) {
   corner = outline.spot(element, "x", "y", inner.viewport)
+  @extent.push(corner)
   @marks.push(Mark {
     words: "{label} {inner.style.entry_list().map(each => "{each.key}: {each.value}").sorted()}",
     numbers: inner.place() + [[corner.x, corner.y, inner.width, inner.font_size]],
@@ -141,6 +185,7 @@ fn Canvas.paint_definition(edit self, value: Str, user: Pen) {
   if @open_definitions.has(link) { return }
   @open_definitions.push(link)
   outer_uses = replace(edit @open_uses, [])
+  outer_extent = replace(edit @extent, [])
   if definition.name == "linearGradient" {
     reach = around.length(definition.get("x2") else "100%")
     @marks.push(Mark { words: around.style.get("color") else "black", numbers: [[reach]] })
@@ -150,6 +195,7 @@ fn Canvas.paint_definition(edit self, value: Str, user: Pen) {
   }
 
   @open_uses = outer_uses
+  @extent = outer_extent
   _ = @open_definitions.pop()
 }
 
@@ -163,12 +209,10 @@ fn Canvas.paint_use(edit self, element: Element, outer: Pen) {
 
   if @open_uses.has(link) or size.x == 0.0 or size.y == 0.0 { return }
   @open_uses.push(link)
-  corner = outline.spot(element, "x", "y", outer.viewport)
-  inner = outer.transformed([1.0, 0.0, 0.0, 1.0, corner.x, corner.y])
   if target.element.name == "symbol" {
-    @paint_symbol(target.element, Pen { ..inner, viewport: size })
+    @paint_symbol(target.element, Pen { ..outer, viewport: size })
   } else {
-    @paint(target.element, inner)
+    @paint(target.element, outer)
   }
 
   _ = @open_uses.pop()

@@ -77,6 +77,16 @@ pub fn Element.own_bytes(self) -> Int {
     })
 }
 
+// How many levels of elements it has, counting its own.
+pub fn Element.depth(self) -> Int {
+  var deepest = 0
+  for child in @children {
+    if child is :element(inner) { deepest = max(deepest, inner.depth()) }
+  }
+
+  deepest + 1
+}
+
 // Visits this element and all those inside it, in document order.
 pub fn Element.walk(self, visit: fn(Element)) {
   visit(self)
