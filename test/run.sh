@@ -41,3 +41,23 @@ grep -qxF 'untangle: elements are nested more than 4096 deep' report
 "$PROGRAM" tiled.svg -o out.svg 2> report
 grep -qxF 'groups: 0 -> 0, uses: 200 -> 200' report
 grep -qxF 'line 2: kept <use>: copies of its target would make the drawing too large' report
+
+# Neither a group's contents nor a use's target is searched for tilts again and again.
+{
+  echo '<svg>'
+  repeat 4000 '<g filter="blur(1px)">'
+  repeat 20000 "<g transform='scale(2)'>$path</g>"
+  repeat 4000 '</g>'
+  echo '</svg>'
+} | "$PROGRAM" --deep 2> report | grep -cF '<path d="M0 0 L2 0"/>' > count
+grep -qxF 'groups: 24000 -> 4000, uses: 0 -> 0' report
+test "$(cat count)" = 20000
+
+{
+  echo '<svg><defs><g id="a">'
+  repeat 50000 "$path"
+  echo '<path transform="rotate(9)"/></g></defs>'
+  repeat 50000 '<use href="#a" filter="blur(1px)"/>'
+  echo '</svg>'
+} | "$PROGRAM" --deep > out.svg 2> report
+test "$(grep -cF 'bounding box' report)" = 50000
