@@ -1,7 +1,7 @@
 // Sorts a drawing's elements into groups and leaves.
 import ./boxes { Boxes }
 import ./features { Features }
-import ./parts { Part, as_part, strokes }
+import ./parts { Part, as_opened, as_part, strokes }
 import ./reason { Reason }
 import ./reuse { Library }
 import ./style/css { Stylesheet }
@@ -31,7 +31,8 @@ pub spec fn Loader.parts_in(self, nodes: [Node], is_stroked_around: Bool, room: 
   })
 }
 
-// A group stands for its contents and a <use> for its target, unless it has to stay intact.
+// A group stands for its contents and a <use> for its target, unless it has to stay intact. A group
+// with effects that's opened is a part itself.
 spec fn Loader.parts_of(self, element: Element, is_stroked_around: Bool, room: Int) -> List<Part> {
   decreases (max(room, 0), 0)
 
@@ -40,10 +41,19 @@ spec fn Loader.parts_of(self, element: Element, is_stroked_around: Bool, room: I
 
   found = features.of(element, @sheet)
   has_stroke = strokes(found.look.style, is_stroked_around)
-  if found.effects.is_empty() and found.unsupported.is_empty() and not @is_pinned(element) {
-    if kind is :group { return @parts_in(element.children, has_stroke, room - 1) }
-    if kind is :use and @library.resolve(element) is :resolved(group) {
-      return @parts_of(group, is_stroked_around, room - 1)
+  if kind is not :shape
+      and found.unsupported.is_empty()
+      and not @is_pinned(element)
+      and @open(element, found.effects) is :opened(is_searched) {
+    inner = Loader { ..self, is_searched }
+    has_effects = not found.effects.is_empty()
+    if kind is :group {
+      contents = inner.parts_in(element.children, has_stroke, room - 1)
+      return if has_effects { as_opened(element, contents) } else { contents }
+    }
+
+    if @library.resolve(element, has_effects) is :resolved(group) {
+      return inner.parts_of(group, is_stroked_around, room - 1)
     }
   }
 
@@ -144,6 +154,11 @@ type Opening = opened(is_searched: Bool) | intact(Reason)
 
 // Whether these effects let an element's contents be untangled.
 fn Loader.open(self, element: Element, effects: [Effect]) -> Opening {
+  // Only `--deep` opens what has an effect, and never what's hidden or has a vector effect.
+  claim if result is :opened(_) and not effects.is_empty() {
+    @boxes is not none and not effects.has(:hidden) and not effects.has(:vector_effect)
+  }
+
   if effects.is_empty() { return :opened(@is_searched) }
   known = @boxes else return :intact(:effects(effects))
   if effects.any(effect => not effect.may_open) { return :intact(:effects(effects)) }

@@ -8,8 +8,14 @@ import ./style/properties
 import ./svg
 import ./xml/dom { Attribute, Element, Node }
 
-// Something that isn't taken apart, such as a shape, some text or a group that stays intact.
-pub spec data Part { node: Node, is_stroked: Bool }
+// Something that has to be in the output, such as a shape, some text or a group that stays intact.
+// Only an opened group has `contents`, and then its node has no children.
+pub spec data Part { node: Node, is_stroked: Bool, contents: List<Part>? = none }
+
+// An opened group, as one part that holds others.
+pub spec fn as_opened(shell: Element, contents: List<Part>) -> List<Part> {
+  [Part { node: :element(Element { ..shell, children: [] }), is_stroked: false, contents }]
+}
 
 // Whether there's a stroke inside an element that declares `style`.
 pub spec fn strokes(style: Style, is_stroked_around: Bool) -> Bool {
@@ -39,10 +45,19 @@ pub spec fn are_shown(parts: [Part], nodes: [Node]) -> Bool {
 pub spec fn are_shown_in(parts: [Part], node: Node) -> Bool {
   decreases (node_count(node), 0)
 
-  if parts.size == 1 and is_written_as(parts[0], node) { return true }
+  if parts.size == 1 and parts[0].contents is none and is_written_as(parts[0], node) { return true }
   :element(element) = node else return false
   if is_store(element) { return parts.is_empty() }
-  svg.kind_of(element) is :group and are_shown(parts, element.children)
+  if svg.kind_of(element) is not :group { return false }
+
+  // An opened group keeps its own attributes, and holds its own parts and no others.
+  if parts is [Part { node: :element(shell), contents: some(contents), .. }]
+      and is_restyled(Element { ..shell, children: element.children }, element)
+      and are_shown(contents, element.children) {
+    return true
+  }
+
+  are_shown(parts, element.children)
 }
 
 spec fn node_count(node: Node) -> Int {

@@ -1,5 +1,5 @@
 // The drawing as groups that might be dissolved and leaves that can't be, and dissolving them.
-import ./parts { Part, as_part, strokes }
+import ./parts { Part, as_opened, as_part, strokes }
 import ./reason { Reason, mention }
 import ./style/look { Look, Style }
 import ./svg
@@ -41,8 +41,14 @@ pub spec fn all_leaves(items: [Item]) -> List<Leaf> { items.flat_map(item => lea
 pub spec fn parts_of(item: Item, is_stroked_around: Bool) -> List<Part> {
   match item {
     :leaf(own, leaf) => leaf_parts(leaf, strokes(own.style, is_stroked_around))
-    :group(own, _, children) =>
-      children.flat_map(child => parts_of(child, strokes(own.style, is_stroked_around)))
+    :group(own, group, children) => {
+      contents = children.flat_map(child => parts_of(child, strokes(own.style, is_stroked_around)))
+      if group.kept_because is some(:effects(_)) {
+        as_opened(group.shell, contents)
+      } else {
+        contents
+      }
+    }
   }
 }
 
@@ -96,7 +102,8 @@ pub fn dissolve_all(take items: List<Item>, inherited: Style) -> List<Item> {
   // No shape or intact group is lost, added, opened up or painted out of turn.
   claim identical(all_leaves(result), all_leaves(old items))
 
-  // Each shape has a stroke afterwards exactly if it had one before.
+  // Each shape has a stroke afterwards exactly if it had one before, and is in the same opened
+  // groups.
   claim every around: Bool { all_parts(result, around) == all_parts(old items, around) }
 
   // Every group that's left, at any depth, has a reason.
@@ -227,6 +234,7 @@ fn reason_to_keep(outer: Look, children: [Item], style: Style) -> Reason? {
   }
 
   claim if result is some(:uneven_scale(_)) { not outer.transform.is_even() }
+  claim result is not some(:effects(_))
 
   for child in children {
     (:leaf(own, _) | :group(own, _, _)) = child

@@ -69,21 +69,20 @@ fn rewrite(edit document: Document, original_ids: Set<Text>, is_deep: Bool) -> L
 
   claim if succeeds {
     match survey.survey(old document) {
-      :supported(sheet) => shows_the_same(
-        (old document).root,
-        sheet,
-        Library((old document).root, sheet),
-        is_deep,
-        document.root.children,
-      )
+      :supported(sheet) => {
+        library = Library((old document).root, sheet)
+        known: Boxes? = if is_deep { Boxes(library, sheet) } else { none }
+        shows_the_same((old document).root, sheet, library, known, document.root.children)
+      }
       :unsupported(_) => identical(document, old document)
     }
   }
 
   match survey.survey(document) {
     :supported(sheet) => {
-      (children, entries) =
-        simplify(document.root, sheet, Library(document.root, sheet), original_ids, is_deep)
+      library = Library(document.root, sheet)
+      known: Boxes? = if is_deep { Boxes(library, sheet) } else { none }
+      (children, entries) = simplify(document.root, sheet, library, known, original_ids)
       document.root.children = children
       entries
     }
@@ -92,16 +91,16 @@ fn rewrite(edit document: Document, original_ids: Set<Text>, is_deep: Bool) -> L
 }
 
 // Whether the nodes show each of the root's parts once and in order, with each intact group's
-// contents unchanged, and no uneven transform folded into a shape that has or inherits a stroke.
+// contents unchanged, each opened group around just its own parts, and no uneven transform folded
+// into a shape that has or inherits a stroke.
 spec fn shows_the_same(
   root: Element,
   sheet: Stylesheet,
   library: Library,
-  is_deep: Bool,
+  known: Boxes?,
   nodes: [Node],
 ) -> Bool {
   is_stroked = parts.strokes(features.of(root, sheet).look.style, false)
-  known: Boxes? = if is_deep { Boxes(library, sheet) } else { none }
   any pinned: Set<Text> {
     parts.are_shown(
       Loader { sheet, library, pinned, boxes: known }.parts_in(
@@ -118,13 +117,12 @@ fn simplify(
   root: Element,
   sheet: Stylesheet,
   library: Library,
+  known: Boxes?,
   original_ids: Set<Text>,
-  is_deep: Bool,
 ) -> (List<Node>, List<Kept>) {
-  claim if succeeds { shows_the_same(root, sheet, library, is_deep, result.0) }
+  claim if succeeds { shows_the_same(root, sheet, library, known, result.0) }
 
   style = features.of(root, sheet).look.style
-  known: Boxes? = if is_deep { Boxes(library, sheet) } else { none }
   var pinned = ids.referenced(root)
   pinned.retain(id => not library.is_reused(id))
   var attempt = Element { ..root, children: [] }
