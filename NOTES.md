@@ -1,10 +1,10 @@
 # Notes
 
 ## Open questions
-- **With `--deep`, should a `<use>` with a clip, mask or filter stay where librsvg misdraws it?** It's
-  opened, as the ticket says, and by the standards it looks the same. But librsvg 2.54 leaves the
-  target's own transform out of a use's bounding box, and doesn't move the effect by `x` and `y` if
-  the target is a symbol. It draws the output rightly, so in those two cases its picture changes.
+- **With `--deep`, should a `<use>` with a clip, mask or filter stay where librsvg misdraws it?**
+  It's opened, as the ticket says, and by the standards it looks the same. But librsvg 2.54 leaves
+  the target's own transform out of a use's bounding box, and doesn't move the effect by `x` and `y`
+  if the target is a symbol. It draws the output rightly, so in those two cases its picture changes.
 - **With `--deep`, is a `<use>` of a missing id or of another file "unsupported", for the rule on
   bounding boxes?** It's taken not to be, so its group is opened. The `<use>` stays, and gains no
   tilt, so the box is the same.
