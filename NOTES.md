@@ -1,13 +1,9 @@
 # Notes
 
 ## Open questions
-- **With `--deep`, should a `<use>` with a clip, mask or filter stay where librsvg misdraws it?**
-  It's opened, as the ticket says, and by the standards it looks the same. But librsvg 2.54 leaves
-  the target's own transform out of a use's bounding box, and doesn't move the effect by `x` and `y`
-  if the target is a symbol. It draws the output rightly, so in those two cases its picture changes.
-- **With `--deep`, is a `<use>` of a missing id or of another file "unsupported", for the rule on
-  bounding boxes?** It's taken not to be, so its group is opened. The `<use>` stays, and gains no
-  tilt, so the box is the same.
+- **With `--names`, does a group that loses a repeated id still give it as a name?** It's taken not
+  to. If the id is referenced, only the first element keeps it, as the warning says. So a later
+  group or `<use>` counts as having none, and the search goes on outward.
 
 ## Rules that must always hold
 1. A run that succeeds never changes how the drawing looks, even if ids are repeated.
@@ -21,6 +17,8 @@
 8. Setting one property on an element leaves its other properties as they were.
 9. With `--deep`, each shape is under the same effects as in the original, nested in the same order
    and in the same coordinates. Shapes that shared an effect still share it, and no others join.
+10. `--names` changes nothing but the ids that it adds, and leaves the report as it is. A new id is
+    never one that the output already has or refers to, even by a reference that leads nowhere.
 
 ## Other rules
 - An intact group may itself take on the transform and styles of dissolved groups around it.
@@ -35,7 +33,8 @@
 - A `<use>` that sets `xml:space`, `xml:lang` or a namespace is kept, unless it's empty and only
   declares XLink. An element with no namespace is unsupported.
 - A dissolved group's or resolved `<use>`'s id, class, `data-` attributes and editor's notes go
-  with it. So layers are dissolved too. Shapes keep their ids, and copies have none.
+  with it. So layers are dissolved too. Shapes keep their ids, and copies have none unless
+  `--names` gives them new ones.
 - A reference to a missing id is left, with a warning.
 - An id that follows a `#` in any attribute or stylesheet counts as referenced, unless it could be a
   color, as `#face` could and `logo.svg#face` couldn't. In a selector, `#dot:hover` refers to `dot`.
@@ -75,8 +74,21 @@
 - A quarter turn tilts, and a half turn or a flip doesn't. Each `transform` attribute is judged by
   itself, so two tilts that cancel still count. So does one that's hidden, or in a definition.
 - A gradient's stops and a filter's steps don't count as unsupported, and an animation does.
+- A `<use>` of a missing id or of another file doesn't count as unsupported either.
+- A `<use>` with an effect is opened as the standards say, even where librsvg 2.54 misdraws it. That
+  leaves the target's own transform out of a use's bounding box, and doesn't move the effect by `x`
+  and `y` if the target is a symbol. It draws the output rightly, so there its picture changes.
 - A `<use>` with an effect that can't be resolved is reported with what stopped it. The bounding box
   comes first.
 - If a `<use>` declares XLink itself, that and its XLink attributes go with the link.
 - The limit on nesting counts the whole of each copy, even what stays intact in it. So `--deep` may
   refuse a drawing that's accepted without it.
+
+## With `--names`
+- An id that went with a dissolved group, a resolved `<use>` or a spent definition is free again.
+- Groups that have the same id share one count.
+- A `<use>` that becomes a kept group stops the search, as any kept group does.
+- A hidden shape is named like any other.
+- An empty id gives no name, so the search goes on outward. A shape that has one keeps it.
+- A shape that loses a repeated id is named like any other that has none.
+- New ids don't count toward the limit on the size of copies.
