@@ -147,7 +147,14 @@ fn Loader.load(self, take element: Element, room: Size) -> Item {
     Reason.effects(effects)
   }
 
-  :group(own, Group { shell: element, kept_because }, children)
+  name = name_of(element)
+  :group(Look { ..own, name }, Group { shell: element, kept_because }, children)
+}
+
+// A resolved <use> has become a group with its id, and nothing in its copy has one.
+fn name_of(group: Element) -> Frozen<Text>? {
+  id: Text = try group.get("id")
+  if id.is_empty() { none } else { Frozen.of(id) }
 }
 
 type Opening = opened(is_searched: Bool) | intact(Reason)

@@ -39,3 +39,17 @@ test "a child that mustn't change keeps its group" {
     is some(:holds_unsupported(_, _))
   expect reason_for(group(moved(9e11), [path(moved(9e11))])) is some(:extreme_scale)
 }
+
+fn named(name: Text) -> Look { Look { name: Frozen.of(name) } }
+
+test "a dissolved group hands down its name, and the innermost wins" {
+  inner = [path(), group(named("b"), [path()]), group(Look {}, [path()])]
+  expect dissolve(group(named("a"), inner), Map())
+    == [path(named("a")), path(named("b")), path(named("a"))]
+}
+
+test "no name gets into a kept group" {
+  kept = Group { shell: element("g"), kept_because: :own("<title>") }
+  expect dissolve(group(named("a"), [:group(named("b"), kept, [path()])]), Map())
+    == [:group(named("b"), kept, [path()])]
+}

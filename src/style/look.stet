@@ -9,13 +9,22 @@ pub spec fn is_inheritable(style: Style) -> Bool {
   every name, _ in style { properties.is_inherited_by_svg(name) }
 }
 
-pub data Look { transform: Matrix = Matrix {}, style: Style = Map() }
+pub data Look {
+  transform: Matrix = Matrix {},
+  style: Style = Map(),
+  // A group's id, for `--names`. It has no bearing on what's dissolved.
+  name: Frozen<Text>? = none,
+}
 
 pub fn Look.is_plain(self) -> Bool { @transform.is_identity() and @style.is_empty() }
 
 // The look that does by itself what this one does inside `outer`.
 pub fn Look.inside(self, outer: Look) -> Look {
-  Look { transform: outer.transform.times(@transform), style: cascade(outer.style, @style) }
+  Look {
+    transform: outer.transform.times(@transform),
+    style: cascade(outer.style, @style),
+    name: @name else outer.name,
+  }
 }
 
 pub fn cascade(outer: Style, inner: Style) -> Style {
