@@ -1,4 +1,4 @@
-// untangle [FILE] [--out FILE] [--deep]
+// untangle [FILE] [--out FILE] [--deep] [--names]
 import cli
 import io
 import system
@@ -6,10 +6,12 @@ import ./untangle { untangle }
 
 // Removes needless groups from an SVG drawing, and says why each of the others was kept.
 // For example, to clear out a clipped frame too: untangle --deep logo.svg -o simple.svg
+// Or to call the shapes of a group "Leaves" Leaves-1, Leaves-2 and so on: untangle --names logo.svg
 data Options {
   file: cli.FileOrDash?,  // the drawing to read, or else standard input
   out: cli.FileOrDash?,   // write the new drawing here, and not to standard output
   deep: Bool,             // also untangle inside opacity, clipping, masks, filters and blending
+  names: Bool,            // give shapes ids, after the dissolved groups that they came from
 }
 
 Options is cli.Cli { file as "FILE", out as "-o --out" }
@@ -47,7 +49,7 @@ fn main() -> u8 {
     return report_error(2, "--out would replace the original drawing")
   }
 
-  outcome = untangle(input.bytes, is_deep: options.deep) catch e {
+  outcome = untangle(input.bytes, is_deep: options.deep, adds_names: options.names) catch e {
     return report_error(1, e.message)
   }
 

@@ -64,3 +64,17 @@ test "only --deep untangles inside a group with an effect, and the help says so"
     expect run_command("--help").stdout.contains("untangle --deep logo.svg")
   })
 }
+
+test "only --names gives shapes ids, and the help says so" with scenarios {
+  input = `<svg><g id="a"><path/></g><g opacity=".5"><g id="b"><path/></g></g></svg>`
+  with_tool(() => {
+    expect run_command("--names --deep", input: input) == CommandResult {
+      stdout: "<svg>\n  <path id=\"a-1\"/>\n  <g opacity=\".5\">\n    <path id=\"b-1\"/>\n  </g>\n</svg>\n",
+      stderr: "line 1: kept <g>: it has opacity\ngroups: 3 -> 1, uses: 0 -> 0\n",
+    }
+
+    expect run_command("--names", input: input).stdout.contains(`<path id="a-1"/>`)
+    expect not run_command("--deep", input: input).stdout.contains("id=")
+    expect run_command("--help").stdout.contains("untangle --names logo.svg")
+  })
+}

@@ -4,6 +4,7 @@ import ./emit { Emitter }
 import ./features
 import ./ids
 import ./load { Loader }
+import ./names { Origin }
 import ./parts
 import ./report { Census, Kept, Report }
 import ./reuse { Library }
@@ -15,15 +16,16 @@ import ./xml/dom { Document, Element, Node }
 
 pub data Outcome { drawing: Text, report: Report }
 
-// With `is_deep`, a group that has to stay for its effects has its contents untangled.
-pub fn untangle(input: [u8], is_deep: Bool = false) -> Outcome {
+// With `is_deep`, a group that has to stay for its effects has its contents untangled. With
+// `adds_names`, shapes are named after the groups that were dissolved around them.
+pub fn untangle(input: [u8], is_deep: Bool = false, adds_names: Bool = false) -> Outcome {
   var document = svg.parse(input)
   before = Census.of(document.root)
   repeated_ids = make_ids_unique(edit document)
   original_ids = Set.of(ids.defined(document.root).keys())
   dangling_ids = ids.referenced(document.root).difference(original_ids)
 
-  kept = rewrite(edit document, original_ids, is_deep) catch TooDeep(_) {
+  (kept, origins) = rewrite(edit document, original_ids, is_deep) catch TooDeep(_) {
     fail svg.InvalidDrawing {
       message: "groups and references are nested more than {dom.max_nesting} deep",
     }
@@ -36,6 +38,9 @@ pub fn untangle(input: [u8], is_deep: Bool = false) -> Outcome {
 
   after = Census.of(document.root)
   if kept.size != after.groups + after.uses { panic("a group or a use was kept without a reason") }
+
+  // This comes last, so that a new id is neither in the report nor mistaken for a reference.
+  if adds_names { names.add(edit document.root, origins) }
 
   Outcome {
     drawing: svg.write(document),
@@ -60,7 +65,11 @@ fn make_ids_unique(edit document: Document) -> Set<Text> {
   ids.make_unique(edit document.root)
 }
 
-fn rewrite(edit document: Document, original_ids: Set<Text>, is_deep: Bool) -> List<Kept> {
+fn rewrite(
+  edit document: Document,
+  original_ids: Set<Text>,
+  is_deep: Bool,
+) -> (List<Kept>, List<Origin>) {
   // Only the root's contents change, and they still show all that they did.
   claim identical(document, Document {
     ..old document,
@@ -82,11 +91,11 @@ fn rewrite(edit document: Document, original_ids: Set<Text>, is_deep: Bool) -> L
     :supported(sheet) => {
       library = Library(document.root, sheet)
       known: Boxes? = if is_deep { Boxes(library, sheet) } else { none }
-      (children, entries) = simplify(document.root, sheet, library, known, original_ids)
+      (children, entries, origins) = simplify(document.root, sheet, library, known, original_ids)
       document.root.children = children
-      entries
+      (entries, origins)
     }
-    :unsupported(feature) => report.kept_inside(document.root, :whole_drawing(feature))
+    :unsupported(feature) => (report.kept_inside(document.root, :whole_drawing(feature)), [])
   }
 }
 
@@ -119,7 +128,7 @@ fn simplify(
   library: Library,
   known: Boxes?,
   original_ids: Set<Text>,
-) -> (List<Node>, List<Kept>) {
+) -> (List<Node>, List<Kept>, List<Origin>) {
   claim if succeeds { shows_the_same(root, sheet, library, known, result.0) }
 
   style = features.of(root, sheet).look.style
@@ -132,9 +141,10 @@ fn simplify(
       Loader { sheet, library, pinned, boxes: known }.load_all(copy root.children, dom.max_nesting)
     var emitter = Emitter { sheet }
     dissolved = tree.reconsider_all(tree.dissolve_all(items, style), style)
+    origins = names.origins_of(dissolved)
     attempt.children = emitter.emit_all(dissolved, style)
     remaining = ids.referenced(attempt).union(ids.mentioned(attempt).intersection(original_ids))
-    if pinned.has_all(remaining) { return (attempt.children, emitter.kept) }
+    if pinned.has_all(remaining) { return (attempt.children, emitter.kept, origins) }
     pinned.add_all(remaining)
   }
 }
