@@ -1,5 +1,9 @@
 // What `--names` names, and what it leaves.
+import ./model/namer
+import ./model/outline
+import ./model/painter
 import ./untangle { untangle }
+import ./xml/reader
 
 // The contents of the named drawing, on one line. The root has an id, which gives no name.
 fn drawn(body: Str, is_deep: Bool = false) -> Text {
@@ -213,3 +217,20 @@ test "nothing is named if the whole drawing's structure is kept" {
   body = `<script/><g id="a"><path/></g>`
   expect drawn(body) == body
 }
+
+fn check_against_model(seed: Int) {
+  source = namer.drawing(seed)
+  before = painter.painting(source)
+  for is_deep in [false, true] {
+    (unnamed, named) = (untangle(source, is_deep), untangle(source, is_deep, adds_names: true))
+    expect reader.parse(named.drawing).root == namer.named(source, unnamed.drawing)
+    expect named.report.format() == unnamed.report.format()
+    expect painter.difference(before, painter.painting(named.drawing), outline.rounding) is none
+  }
+}
+
+test "any drawing gains just the model's ids, and has the same picture and report" (seed: u32) {
+  check_against_model(seed)
+}
+
+test "so do a thousand that are always tried" { check_against_model(each(0..1000)) }

@@ -134,7 +134,8 @@ fn Artist.element(edit self, depth: Int) -> Text {
   if name == "symbol" {
     // A symbol is seen only where it's used.
     @targets.extend([id, id])
-    return "<{tag} id='{id}' {@pick(["", "fill='tan'", "class='inked'", "opacity='.5'"])}>{contents}</symbol>\n"
+    style = @pick(["", "fill='tan'", "class='inked'", "opacity='.5'"])
+    return "<{tag} data-step='{id}' id='{id}' {style}>{contents}</symbol>\n"
   }
 
   "<{tag} data-step='{id}' data-was='{name}' {attributes}>{contents}</{name}>\n"
