@@ -61,3 +61,23 @@ test "$(cat count)" = 20000
   echo '</svg>'
 } | "$PROGRAM" --deep > out.svg 2> report
 test "$(grep -cF 'bounding box' report)" = 50000
+
+# The search for a free number doesn't start again for each shape.
+{
+  echo '<svg>'
+  awk 'BEGIN { for (i = 1; i <= 50000; i++) print "<path id=\"a-" i "\"/>" }'
+  repeat 100000 "<g id='a'>$path</g>"
+  echo '</svg>'
+} | "$PROGRAM" --names > out.svg 2> report
+grep -qxF 'groups: 100000 -> 0, uses: 0 -> 0' report
+cut -s -d '"' -f 2 out.svg > ids
+awk 'BEGIN { for (i = 1; i <= 150000; i++) print "a-" i }' | cmp - ids
+
+{
+  echo '<svg>'
+  repeat 4093 '<g opacity=".5">'
+  echo "<g id='a'>$path</g>"
+  repeat 4093 '</g>'
+  echo '</svg>'
+} | "$PROGRAM" --deep --names > out.svg 2> report
+grep -qF '<path id="a-1" d="m0 0h1"/>' out.svg
