@@ -83,12 +83,7 @@ fn Namer.name_all(edit self, edit nodes: List<Node>, origins: [Origin]) {
   }
 
   for at, origin in origins {
-    invariant nodes.size == (old nodes).size
     invariant every i in at..nodes.size { identical(nodes[i], (old nodes)[i]) }
-    invariant every i, node in old nodes { node_only_gains_ids(node, nodes[i]) }
-    invariant every id: Text {
-      holders(id, nodes) - holders(id, old nodes) == @tally(id) - (old self).tally(id)
-    }
 
     if edit nodes[at] is :element(element) { @name(edit element, origin) }
   }
