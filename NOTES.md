@@ -1,9 +1,7 @@
 # Notes
 
 ## Open questions
-- **With `--names`, does a group that loses a repeated id still give it as a name?** It's taken not
-  to. If the id is referenced, only the first element keeps it, as the warning says. So a later
-  group or `<use>` counts as having none, and the search goes on outward.
+None.
 
 ## Rules that must always hold
 1. A run that succeeds never changes how the drawing looks, even if ids are repeated.
@@ -90,5 +88,6 @@
 - A `<use>` that becomes a kept group stops the search, as any kept group does.
 - A hidden shape is named like any other.
 - An empty id gives no name, so the search goes on outward. A shape that has one keeps it.
+- A group or `<use>` that loses a repeated id gives no name, so the search goes on outward.
 - A shape that loses a repeated id is named like any other that has none.
 - New ids don't count toward the limit on the size of copies.
