@@ -1,0 +1,40 @@
+// What a drawing's root rules out for all that's in it.
+import ./untangle { untangle }
+
+// The reason for each group and use, if the drawing comes out as it went in.
+fn reasons_if_kept(source: Str, is_deep: Bool) -> List<Text>? {
+  outcome = untangle(source, is_deep)
+  if on_one_line(outcome.drawing) != source { return none }
+  outcome.report.kept.map(each => each.reason.explain())
+}
+
+fn on_one_line(drawing: Str) -> Text { drawing.lines().map(line => line.trim()).join("") }
+
+const filtered = `<svg viewBox="0 0 160 160" filter="url(#f)">`
+  + `<filter id="f"><feOffset dx="20" dy="20"/></filter>`
+
+test "a filter on the root keeps a turned disc as it is" {
+  source = filtered + `<g transform="rotate(45 80 80)"><circle cx="80" cy="80" r="40"/></g></svg>`
+  expect reasons_if_kept(source, is_deep: each(false, true)) == [
+    "the drawing's root has a filter, and its bounding box could change, "
+      + "since <g> on line 1 has a transform that tilts",
+  ]
+}
+
+test "so does a mask, and it keeps the groups that don't tilt too" {
+  source = `<svg viewBox="0 0 160 160" mask="url(#m)">`
+    + `<mask id="m" maskContentUnits="objectBoundingBox"><rect width="0.5" height="0.4" fill="white"/></mask>`
+    + `<g fill="red"><circle cx="80" cy="80" r="40" transform="rotate(45 80 80)"/></g></svg>`
+  expect reasons_if_kept(source, is_deep: each(false, true)) == [
+    "the drawing's root has a mask, and its bounding box could change, "
+      + "since <circle> on line 1 has a transform that tilts",
+  ]
+}
+
+test "if nothing tilts, a filtered drawing is untangled" {
+  source =
+    filtered + `<g transform="translate(80 80) scale(2)"><circle cx="0" cy="0" r="20"/></g></svg>`
+  outcome = untangle(source, is_deep: each(false, true))
+  expect on_one_line(outcome.drawing) == filtered + `<circle cx="80" cy="80" r="40"/></svg>`
+  expect outcome.report.format() == "groups: 1 -> 0, uses: 0 -> 0"
+}
