@@ -1,4 +1,8 @@
 // What a drawing's root rules out for all that's in it.
+import ./model/artist
+import ./model/outline
+import ./model/painter
+import ./svg
 import ./untangle { untangle }
 
 // The reason for each group and use, if the drawing comes out as it went in.
@@ -38,3 +42,36 @@ test "if nothing tilts, a filtered drawing is untangled" {
   expect on_one_line(outcome.drawing) == filtered + `<circle cx="80" cy="80" r="40"/></svg>`
   expect outcome.report.format() == "groups: 1 -> 0, uses: 0 -> 0"
 }
+
+// The root has the effect, as an attribute, in its style or by a class.
+fn check_effect_on_root(seed: Int) {
+  (attribute, definition) = artist.effect(seed)
+  declaration = attribute.replace("=", ":").replace("\"", "")
+  contents = "{artist.sketch(seed)}{definition}<style>.root\{{declaration}\}</style>"
+  as_group = untangle("<svg><g {attribute}>{contents}</g></svg>", is_deep: true)
+  is_held = as_group.report.kept[0].reason is :bounding_box(_, _)
+
+  for spelling in [attribute, "style=\"{declaration}\"", `class="root"`] {
+    source = "<svg {spelling}>{contents}</svg>"
+    for is_deep in [false, true] {
+      outcome = untangle(source, is_deep)
+      (before, after) = (painter.painting(source), painter.painting(outcome.drawing))
+      expect painter.difference(before, after, outline.rounding) is none
+
+      if is_held {
+        expect outcome.drawing == svg.write(svg.parse(source))
+        expect outcome.report.kept.all(each => each.reason.explain().contains("bounding box"))
+      } else {
+        plain = untangle("<svg>{contents}</svg>", is_deep)
+        expect outcome.drawing.replace("<svg {spelling}>", "<svg>") == plain.drawing
+        expect outcome.report == plain.report
+      }
+    }
+  }
+}
+
+test "a root with an effect paints the same, and is held just where a group would be" (seed: u32) {
+  check_effect_on_root(seed)
+}
+
+test "so are five hundred that are always tried" { check_effect_on_root(each(0..500)) }

@@ -102,6 +102,19 @@ pub fn drawing(seed: Int) -> Text {
   "<svg {root}>{head}\n{artist.elements(4)}{artist.elements(3)}</svg>"
 }
 
+// An attribute that gives an element a clip, a mask or a filter, and the definition that it names.
+pub fn effect(seed: Int) -> (Text, Text) {
+  effects = definitions.filter(each => each.2 is "clip-path" | "mask" | "filter")
+  (name, attributes, property) = effects[seed % effects.size]
+  ("{property}=\"url(#effect)\"", "<{name} id='effect' {attributes}/>")
+}
+
+// Elements as a drawing has them, but so few that often nothing tilts.
+pub fn sketch(seed: Int) -> Text {
+  var artist = Artist { rng: random.new(seed) }
+  head + artist.elements(2)
+}
+
 fn Artist.pick(edit self, choices: [Text]) -> Text { choices[@rng.below(choices.size)] }
 
 fn Artist.elements(edit self, depth: Int) -> Text {
