@@ -38,6 +38,9 @@ None.
   color, as `#face` could and `logo.svg#face` couldn't. In a selector, `#dot:hover` refers to `dot`.
 - A stylesheet has more than plain class rules if it has any other selector, `!important`, an
   `@import`, a `media` condition or a mistake. `<?xml-stylesheet?>` counts anywhere in the file.
+- The rule for bounding boxes judges all that's in the root, so a tilt in a definition counts even
+  if it's never drawn. The root's own transform doesn't. What's said of that rule under `--deep`
+  holds for the root too.
 - Where an id is repeated, an XInclude counts as an external stylesheet. A script alone doesn't.
 - A definition is removed once all its uses are resolved, and so is an empty `<defs>`. One that was
   never used stays, and so does one that holds a stylesheet, a font, a color profile or an

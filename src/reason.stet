@@ -14,6 +14,7 @@ pub type Reason =
   | holds_unsupported(Mention, feature: Text)
   | inside(Mention)
   | whole_drawing(feature: Text)
+  | root_box(List<Effect>, Hazard)
   | unresolved(Unresolved)
 
 // Why untangling a group's contents could change its bounding box.
@@ -33,8 +34,7 @@ pub table Unresolved | explanation: Str {
 pub fn Reason.explain(self) -> Text {
   match self {
     :effects(effects) => "it has {nouns(effects)}"
-    :bounding_box(effects, hazard) =>
-      "it has {nouns(effects)}, and its bounding box could change, since {hazard.explain()}"
+    :bounding_box(effects, hazard) => "it has {box_at_risk(effects, hazard)}"
     :unsupported(feature) => "it has an unsupported feature ({feature})"
     :referenced => "its id is still referenced"
     :own(feature) => "its {feature} can't be moved to its contents"
@@ -47,11 +47,16 @@ pub fn Reason.explain(self) -> Text {
       "it holds {child.with_line()}, which is unsupported ({feature})"
     :inside(parent) => "it's inside {parent.with_line()}, which stays intact"
     :whole_drawing(feature) => "the drawing has {feature}, which may depend on its structure"
+    :root_box(effects, hazard) => "the drawing's root has {box_at_risk(effects, hazard)}"
     :unresolved(obstacle) => obstacle.explanation
   }
 }
 
 fn nouns(effects: [Effect]) -> Text { effects.map(effect => effect.noun).join(" and ") }
+
+fn box_at_risk(effects: [Effect], hazard: Hazard) -> Text {
+  "{nouns(effects)}, and its bounding box could change, since {hazard.explain()}"
+}
 
 fn Hazard.explain(self) -> Text {
   match self {

@@ -1,14 +1,17 @@
 // Looks over a whole drawing for its stylesheet, and for anything that rules out every change.
+import ./boxes { Boxes }
 import ./features
 import ./ids
+import ./reason { Reason }
+import ./reuse { Library }
 import ./style/css { Stylesheet }
 import ./svg
 import ./xml/dom { Document, Element }
 
-pub type Survey = supported(Stylesheet) | unsupported(feature: Text)
+pub type Survey = supported(Stylesheet) | unsupported(Reason)
 
 pub fn survey(document: Document) -> Survey {
-  if has_stylesheet_instruction(document) { return :unsupported("an external stylesheet") }
+  if has_stylesheet_instruction(document) { return having("an external stylesheet") }
 
   var has_script = false, has_include = false, is_animated = false
   document.root.walk(element => {
@@ -18,20 +21,36 @@ pub fn survey(document: Document) -> Survey {
     if animates(element, document.root) { is_animated = true }
   })
 
-  if has_script { return :unsupported("a script") }
-  if has_include { return :unsupported("an included file") }
+  if has_script { return having("a script") }
+  if has_include { return having("an included file") }
   if is_animated {
-    return :unsupported("an unsupported feature on its root (animation)")
+    return having("an unsupported feature on its root (animation)")
   }
 
-  sheet = class_rules(document.root)
-    else return :unsupported("a stylesheet with more than plain class rules")
+  sheet =
+    class_rules(document.root) else return having("a stylesheet with more than plain class rules")
 
   if features.of(document.root, sheet).unsupported.first() is some(feature) {
-    return :unsupported("an unsupported feature on its root ({feature})")
+    return having("an unsupported feature on its root ({feature})")
   }
 
+  if hazard_to_box(document.root, sheet) is some(reason) { return :unsupported(reason) }
+
   :supported(sheet)
+}
+
+fn having(feature: Str) -> Survey { :unsupported(:whole_drawing(feature)) }
+
+// The root's clip, mask and filter are judged as they would be on a group.
+fn hazard_to_box(root: Element, sheet: Stylesheet) -> Reason? {
+  var as_group = Element { ..root, children: [] }
+  as_group.rename("g")
+  effects = features.of(as_group, sheet).effects.filter(each => each is :clipping | :mask | :filter)
+  if effects.is_empty() { return none }
+
+  library = Library(root, sheet)
+  known = Boxes(library, sheet)
+  if known.is_sized_by_box(root) { :root_box(effects, try known.hazard_in(root)) } else { none }
 }
 
 // Whether it may have rules that aren't plain class rules, whatever else it has. An included file

@@ -95,7 +95,7 @@ fn rewrite(
       document.root.children = children
       (entries, origins)
     }
-    :unsupported(feature) => (report.kept_inside(document.root, :whole_drawing(feature)), [])
+    :unsupported(reason) => (report.kept_inside(document.root, reason), [])
   }
 }
 
