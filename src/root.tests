@@ -75,3 +75,22 @@ test "a root with an effect paints the same, and is held just where a group woul
 }
 
 test "so are five hundred that are always tried" { check_effect_on_root(each(0..500)) }
+
+const far_away =
+  "the drawing is far from the origin, so viewers could round its shapes out of place"
+
+test "a plan in map coordinates is kept as it is" {
+  source = `<svg viewBox="500000 5400000 4 4"><g transform="translate(500000 5400000)">`
+    + `<rect y="1.3" width="4" height=".2" fill="red"/><rect y="1.7" width="4" height=".2" fill="blue"/>`
+    + "</g></svg>"
+  expect reasons_if_kept(source, is_deep: each(false, true)) == [far_away]
+}
+
+test "a drawing that's just 1,000 times its shorter side from the origin is untangled" {
+  root = `<svg viewBox="-4000 4000 8 4">`
+  outcome = untangle(
+    root + `<g transform="translate(-4000 4000)"><circle cx="2" cy="1.5" r="1"/></g></svg>`
+  )
+  expect on_one_line(outcome.drawing) == root + `<circle cx="-3998" cy="4001.5" r="1"/></svg>`
+  expect outcome.report.format() == "groups: 1 -> 0, uses: 0 -> 0"
+}
