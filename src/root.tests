@@ -94,3 +94,109 @@ test "a drawing that's just 1,000 times its shorter side from the origin is unta
   expect on_one_line(outcome.drawing) == root + `<circle cx="-3998" cy="4001.5" r="1"/></svg>`
   expect outcome.report.format() == "groups: 1 -> 0, uses: 0 -> 0"
 }
+
+// Where a viewer that reads 32-bit floats puts the outline of each polygon.
+fn as_viewed(source: Str) -> List<F64> {
+  var document = svg.parse(source)
+  document.root.edit_each(
+    element => for edit attribute in element.attributes {
+      if attribute.name is "points" | "x" | "y" | "transform" {
+        attribute.value = with_short_floats(attribute.value)
+      }
+    }
+  )
+
+  painter.painting(svg.write(document)).flat_map(mark => mark.numbers.first() else [])
+}
+
+fn with_short_floats(text: Str) -> Text {
+  words = text.replace(",", " ").replace("(", "( ").replace(")", " )").words().list()
+  words
+    .map(word => if word.to_f32() is some(number) { "{F64(number)}" } else { "{word}" })
+    .join(" ")
+}
+
+// Each way of bringing a small triangle to (x, y).
+fn placings(x: F64, y: F64, size: F64) -> List<Text> {
+  points = "points='0 {0.3 * size} {0.7 * size} 0 {0.9 * size} {0.6 * size}'"
+  moved = "transform='translate({x} {y})'"
+  [
+    "<g {moved}><polygon {points}/></g>",
+    "<polygon {moved} {points}/>",
+    "<g {moved}><g transform='scale(0.5 0.5)'><polygon {points}/></g></g>",
+    "<g opacity='.5'><g {moved}><polygon {points}/></g></g>",
+    "<defs><polygon id='a' {points}/></defs><use href='#a' x='{x}' y='{y}'/>",
+    "<symbol id='a' overflow='visible'><polygon {points}/></symbol><use href='#a' {moved}/>",
+  ]
+}
+
+test "wherever the view is, a viewer sees no shape move by a ten-thousandth of it" {
+  size = each(0.03125, 4.0, 1024.0)
+  distance = size * each(0.0, 1.0, 1000.0, 1001.0, 4096.0, 1e5, 1.35e6)
+  (x, y) = each((1.0, 0.0), (0.0, 1.0), (-1.0, 0.0), (0.0, -1.0), (1.0, -1.0))
+  (width, height) = each((size, size), (size * 1e4, size), (size, size * 1e4))
+  for body in placings(x * distance, y * distance, size) {
+    source = "<svg viewBox='{x * distance} {y * distance} {width} {height}'>{body}</svg>"
+    for is_deep in [false, true] {
+      (before, after) = (as_viewed(source), as_viewed(untangle(source, is_deep).drawing))
+      expect before.size == after.size and not before.is_empty()
+      for at, number in before { expect (after[at] - number).abs() <= 1e-4 * size }
+    }
+  }
+}
+
+// Whether the drawing is kept for being far away. If not, its needless group has to go.
+fn is_held_far(attributes: Str, contents: Str) -> Bool {
+  source = "<svg {attributes}><g><path/></g>{contents}</svg>"
+  is_deep = each(false, true)
+  reasons = reasons_if_kept(source, is_deep)
+  expect reasons is some(all) and all.all(reason => reason == far_away)
+    or not on_one_line(untangle(source, is_deep).drawing).contains("<g><path/></g>")
+  reasons is not none
+}
+
+test "the limit is on either coordinate, of either sign, against the shorter side" {
+  (view, is_far) = each(
+    ("4000.001 0 4 8", true),
+    ("0 4000.001 4 8", true),
+    ("-4000.001 0 8 4", true),
+    (" 0,-4.000001e3 , 8,4 ", true),
+    ("4000 -4000 4 4", false),
+    ("32300 0 32.3 40", false),  // In floats, 1000 * 32.3 is a little less.
+    ("0 0 1e-9 1e9", false),
+    // A viewer passes over these.
+    ("5000 0 -4 4", false),
+    ("5000 0 4", false),
+    ("5000 0 4 4px", false),
+  )
+
+  expect is_held_far("viewBox=\"{view}\"", `<path transform="scale(2)"/>`) == is_far
+}
+
+const far_view = `viewBox="5000 0 4 4"`
+
+test "a far drawing is kept for a transform or a use anywhere, and for nothing else" {
+  (contents, is_held) = each(
+    (`<g transform="translate(0)"/>`, true),
+    (`<defs><text transform="scale(2)"/></defs>`, true),
+    (`<path style="transform:scale(2)"/>`, true),
+    (`<style>.a{transform:scale(2)}</style><path class="a"/>`, true),
+    (`<use href="other.svg#a"/>`, true),
+    (`<clipPath><use/></clipPath>`, true),
+    ("", false),
+    (`<linearGradient gradientTransform="scale(2)"/>`, false),
+    (`<use xmlns="editor" transform="scale(2)"/>`, false),
+  )
+
+  expect is_held_far(far_view, contents) == is_held
+}
+
+test "the root's own transform counts, and only the root's viewBox does" {
+  expect is_held_far(far_view + ` transform="scale(2)"`, "")
+  expect not is_held_far(`id="a"`, "<svg {far_view}><path transform=\"scale(2)\"/></svg>")
+}
+
+test "a far drawing that was already kept whole has the same reason" {
+  expect reasons_if_kept("<svg {far_view}><script/><use/></svg>", is_deep: false)
+    == ["the drawing has a script, which may depend on its structure"]
+}
