@@ -41,6 +41,11 @@ None.
 - The rule for bounding boxes judges all that's in the root, so a tilt in a definition counts even
   if it's never drawn. The root's own transform doesn't. What's said of that rule under `--deep`
   holds for the root too.
+- In a drawing that's far from the origin, any `transform` attribute or CSS property counts, even
+  the root's or one that does nothing. A `gradientTransform` or a `patternTransform` doesn't. A
+  `viewBox` that's malformed or has a negative side isn't judged.
+- A drawing that's kept whole is reported with one reason. The root's bounding box comes after any
+  other but being far from the origin, which is last.
 - Where an id is repeated, an XInclude counts as an external stylesheet. A script alone doesn't.
 - A definition is removed once all its uses are resolved, and so is an empty `<defs>`. One that was
   never used stays, and so does one that holds a stylesheet, a font, a color profile or an

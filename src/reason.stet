@@ -15,6 +15,7 @@ pub type Reason =
   | inside(Mention)
   | whole_drawing(feature: Text)
   | root_box(List<Effect>, Hazard)
+  | far_from_origin
   | unresolved(Unresolved)
 
 // Why untangling a group's contents could change its bounding box.
@@ -48,6 +49,8 @@ pub fn Reason.explain(self) -> Text {
     :inside(parent) => "it's inside {parent.with_line()}, which stays intact"
     :whole_drawing(feature) => "the drawing has {feature}, which may depend on its structure"
     :root_box(effects, hazard) => "the drawing's root has {box_at_risk(effects, hazard)}"
+    :far_from_origin =>
+      "the drawing is far from the origin, so viewers could round its shapes out of place"
     :unresolved(obstacle) => obstacle.explanation
   }
 }

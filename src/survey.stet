@@ -1,6 +1,7 @@
 // Looks over a whole drawing for its stylesheet, and for anything that rules out every change.
 import ./boxes { Boxes }
 import ./features
+import ./geometry/numbers
 import ./ids
 import ./reason { Reason }
 import ./reuse { Library }
@@ -35,6 +36,9 @@ pub fn survey(document: Document) -> Survey {
   }
 
   if hazard_to_box(document.root, sheet) is some(reason) { return :unsupported(reason) }
+  if is_far_from_origin(document.root) and moves_anything(document.root, sheet) {
+    return :unsupported(:far_from_origin)
+  }
 
   :supported(sheet)
 }
@@ -51,6 +55,28 @@ fn hazard_to_box(root: Element, sheet: Stylesheet) -> Reason? {
   library = Library(root, sheet)
   known = Boxes(library, sheet)
   if known.is_sized_by_box(root) { :root_box(effects, try known.hazard_in(root)) } else { none }
+}
+
+// Viewers read coordinates as 32-bit floats, which grow coarse this many sides from the origin.
+const max_sides_from_origin = 1000.0
+
+fn is_far_from_origin(root: Element) -> Bool {
+  some([x, y, width, height]) = numbers.parse_list(root.get("viewBox") else "") else return false
+  side = min(width, height)
+  side >= 0.0 and numbers.sum([max(x.abs(), y.abs()), -max_sides_from_origin * side]) > 0.0
+}
+
+// Whether there's a transform or a <use> anywhere.
+fn moves_anything(root: Element, sheet: Stylesheet) -> Bool {
+  var is_found = false
+  root.walk(element => {
+    if is_found or svg.is_editors_note(element) { return }
+    is_found = svg.kind_of(element) is :use
+      or element.get("transform") is not none
+      or features.css_declarations(element, sheet)?.any(each => each.name == "transform") == true
+  })
+
+  is_found
 }
 
 // Whether it may have rules that aren't plain class rules, whatever else it has. An included file
