@@ -437,6 +437,18 @@ test "a link keeps its target, whatever the id looks like" {
   for target in links.targets(id) { expect drawn(linked + target).count("id=\"{id}\"") == 1 }
 }
 
+test "an id with a space, a bracket or an escape is kept if a file's name comes before it" {
+  leaves = `<g id="Leaf 1"><rect width="9" height="9"/></g>`
+    + `<g id="Leaf(2)"><rect y="10" width="9" height="9"/></g>`
+    + `<g id="café"><rect y="20" width="9" height="9"/></g>`
+  stem = `<rect y="30" width="9" height="9"/>`
+  uses = `<use href="logo.svg#Leaf 1" x="20"/><use href="logo.svg#Leaf(2)" x="20"/>`
+    + `<use href="logo.svg#caf%C3%A9" x="20"/>`
+  body = "{leaves}<g id='Stem 1'>{stem}</g>{uses}"
+  expect drawn(body) == leaves + stem + uses
+  expect outcome(body).report.format().ends_with("groups: 4 -> 3, uses: 3 -> 3")
+}
+
 test "an id can't add a line to the report" {
   expect outcome(`<g id="a&#10;b" opacity="0"/>`).report.format().lines().size == 2
 }
