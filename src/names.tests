@@ -182,6 +182,7 @@ test "a number is skipped if the output has that id, or refers to it" {
     `<path aria-labelledby="a-2"/>`,
     `<set href="#a-2"/>`,
     `<use href="this-file.svg#a-2"/>`,
+    `<use href="this-file.svg#a%2D2"/>`,
   )
 
   expect drawn(`<g id="a"><path/><path/></g>` + other) == `<path id="a-1"/><path id="a-3"/>` + other

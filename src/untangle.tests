@@ -449,6 +449,32 @@ test "an id with a space, a bracket or an escape is kept if a file's name comes 
   expect outcome(body).report.format().ends_with("groups: 4 -> 3, uses: 3 -> 3")
 }
 
+fn check_through_files(id: Str) {
+  for file in [""] + links.file_names {
+    for reference in links.to_any_id(id, file) { check_reference(reference, id) }
+  }
+}
+
+type IdPieces = List<links.IdPiece> where 1 <= it.size <= 4
+
+test "any id is kept exactly once, whether or not its link has a file's name" (pieces: IdPieces) {
+  check_through_files(pieces.map(piece => piece.text).join(""))
+}
+
+test "so is each that's always tried" { check_through_files(each(links.IdPiece.all).text) }
+
+test "so is the target of each form of reference that has a #" {
+  file = links.file_names[each(0..links.file_names.size)]
+  for reference in links.to_plain_id { check_reference(reference.replace("#", "{file}#"), "n1") }
+  for reference in links.to_odd_id { check_reference(reference.replace("#", "{file}#"), "n1.(é") }
+}
+
+test "a link to an id that this file doesn't have gets no warning, if it names a file" {
+  for reference in links.to_any_id("Leaf 1", "other.svg") {
+    expect outcome(reference).report.dangling_ids.is_empty()
+  }
+}
+
 test "an id can't add a line to the report" {
   expect outcome(`<g id="a&#10;b" opacity="0"/>`).report.format().lines().size == 2
 }

@@ -51,6 +51,40 @@ pub const unknown_forms: List<Text> = [
   `<use href="this-file.svg#n1"/>`,
 ]
 
+// What may come before the # of a link to the drawing's own file.
+pub const file_names: List<Text> = ["logo.svg", "../art/logo%202", "https://a.test/logo.svg?v=2"]
+
+// Some of these end a word, some need an escape, and some make an id look like a color.
+pub table IdPiece | text: Str {
+  letter          | "n"
+  hex             | "fed"
+  space           | " 1"
+  brackets        | "(2)"
+  comma           | ","
+  semicolon       | ";"
+  brace           | `{`
+  hash            | "#"
+  percent         | "%"
+  accent          | "é"
+}
+
+// Each is an element that refers to the id, in a link or a url() that starts with `file`.
+pub fn to_any_id(id: Str, file: Str) -> List<Text> {
+  escaped = "{file}#{id.percent_encode()}"
+  plain = "{file}#{id.replace("%", "%25")}"
+  css_escaped = plain.chars.map(c => "\\{Int(c).hex(6)}").join("")
+  [
+    "<use opacity='.5' href='{plain}'/>",
+    "<a xlink:href=' {escaped} '/>",
+    "<path fill='url(&quot;{plain}&quot;) red'/>",
+    "<path style='mask:URL( {escaped} )'/>",
+    "<path fill='url({css_escaped})'/>",
+    "<style>.b\{clip-path:url('{escaped}')\}</style>",
+    "<a><animate attributeName='href' values='a.svg;{escaped}'/></a>",
+    "<path xmlns:i='i' i:path-effect='{escaped}'/>",
+  ]
+}
+
 // Each would lose its id if nothing referred to it, by being dissolved, resolved or dropped.
 pub fn targets(id: Str) -> List<Text> {
   [
