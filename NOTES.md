@@ -36,6 +36,8 @@ None.
 - A reference to a missing id is left, with a warning.
 - An id that follows a `#` in any attribute or stylesheet counts as referenced, unless it could be a
   color, as `#face` could and `logo.svg#face` couldn't. In a selector, `#dot:hover` refers to `dot`.
+- A file's name before the `#` of a link or a `url()` may be the drawing's own. So the id counts as
+  referenced, just as it would without the name. There's no warning if the drawing lacks that id.
 - A stylesheet has more than plain class rules if it has any other selector, `!important`, an
   `@import`, a `media` condition or a mistake. `<?xml-stylesheet?>` counts anywhere in the file.
 - The rule for bounding boxes judges all that's in the root, so a tilt in a definition counts even

@@ -15,11 +15,16 @@ pub fn defined(root: Element) -> Map<Text, Int> {
 }
 
 // The ids that are referred to at or below `root`.
-pub fn referenced(root: Element) -> Set<Text> {
+pub fn referenced(root: Element) -> Set<Text> { named_in(root, fragment) }
+
+// `follow` gives the id that a link leads to.
+fn named_in(root: Element, follow: fn(Str) -> Text?) -> Set<Text> {
   var found = Set<Text>()
   root.walk(element => {
-    for attribute in element.attributes { found.extend(named_by(attribute, element)) }
-    if dom.local_name(element.name) == "style" { found.extend(named_in_urls(element.own_text())) }
+    for attribute in element.attributes { found.extend(named_by(attribute, element, follow)) }
+    if dom.local_name(element.name) == "style" {
+      found.extend(css.urls(element.own_text()).filter_map(link => follow(link)))
+    }
   })
 
   found
@@ -31,6 +36,9 @@ pub fn fragment(link: Str) -> Text? {
   id.percent_decode() else id
 }
 
+// The id that a link such as "logo.svg#star" leads to, in whichever file it names.
+fn fragment_in_any_file(link: Str) -> Text? { fragment(link[(try link.find('#'))..]) }
+
 // SVG 1.1 also has "#xpointer(id('star'))" and "#svgView(viewTarget(star))". Few viewers follow
 // them, so they keep their targets but are never resolved.
 fn in_pointer(pointer: Str) -> Text? {
@@ -38,10 +46,10 @@ fn in_pointer(pointer: Str) -> Text? {
   rest.cut(')').0.trim_chars(ascii_set("\"'"))
 }
 
-fn named_by(attribute: Attribute, element: Element) -> List<Text> {
+fn named_by(attribute: Attribute, element: Element, follow: fn(Str) -> Text?) -> List<Text> {
   value = attribute.value
   if svg.is_link(attribute) {
-    return if fragment(value) is some(id) { [in_pointer(id) else id] } else { [] }
+    return if follow(value) is some(id) { [in_pointer(id) else id] } else { [] }
   }
 
   match dom.local_name(attribute.name) {
@@ -51,11 +59,11 @@ fn named_by(attribute: Attribute, element: Element) -> List<Text> {
     "begin" | "end" if svg.kind_of(element) is :animation =>
       value.split(';').filter_map(named_in_timing)
     "from" | "to" | "values" if element.get("attributeName")?.ends_with("href") == true =>
-      value.split(';').filter_map(fragment)
+      value.split(';').filter_map(link => follow(link))
     // These are Inkscape's.
     "path-effect" | "perspectiveID" | "connection-start" | "connection-end" | "href" =>
-      value.split(';').filter_map(fragment)
-    else => named_in_urls(value)
+      value.split(';').filter_map(link => follow(link))
+    else => css.urls(value).filter_map(link => follow(link))
   }
 }
 
@@ -72,13 +80,16 @@ fn named_in_timing(timing: Str) -> Text? {
   if input.eat(".") and (try input.peek_byte()).is_letter() { id } else { none }
 }
 
-fn named_in_urls(source: Str) -> List<Text> { css.urls(source).filter_map(link => fragment(link)) }
-
 const ends_mention = ascii_set(" \t\r\n\"'(),;\{\}")
 
-// Each word that follows a # at or below `root`, unless it could be a color. This is a second way
-// to find references. It knows none of their forms, so that it doesn't miss the same ones.
+// The ids that may be referred to at or below `root`. A file that a link names may be this one.
 pub fn mentioned(root: Element) -> Set<Text> {
+  words_after_hashes(root).union(named_in(root, fragment_in_any_file))
+}
+
+// Each word that follows a #, unless it could be a color. This is a second way to find references.
+// It knows none of their forms, so that it doesn't miss the same ones.
+fn words_after_hashes(root: Element) -> Set<Text> {
   var found = Set<Text>()
   root.walk(element => {
     for attribute in element.attributes { add_mentions(edit found, attribute.value) }
