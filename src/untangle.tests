@@ -663,6 +663,16 @@ test "a definition stays if it was never used, or anything in it is still needed
   expect drawn(with_style + `<use href="#a"/>`) == with_style + "<path/>"
 }
 
+test "a spent definition stays whole if it holds one that was never used" {
+  logo = `<symbol id="logo" overflow="visible">`
+    + `<defs><path id="spare" d="M0 0h9v9z"/><linearGradient id="brand"/></defs>`
+    + `<circle cx="9" cy="9" r="9"/></symbol>`
+  berry = `<symbol id="berry" overflow="visible"><circle id="dot" cx="30" cy="30" r="2"/></symbol>`
+  body = logo + berry + `<use href="#logo"/><use href="#berry"/>`
+  expect drawn(body) == logo + `<circle cx="9" cy="9" r="9"/><circle cx="30" cy="30" r="2"/>`
+  expect outcome(body).report.format() == "groups: 0 -> 0, uses: 2 -> 0"
+}
+
 test "a definition stays if it animates another shape" {
   definition =
     `<defs><g id="a"><defs><set href="#b" attributeName="fill" to="red"/></defs></g></defs>`
