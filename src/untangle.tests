@@ -1,3 +1,4 @@
+import random { Rng }
 import ./model/artist
 import ./model/links
 import ./model/outline
@@ -672,6 +673,86 @@ test "a spent definition stays whole if it holds one that was never used" {
   expect drawn(body) == logo + `<circle cx="9" cy="9" r="9"/><circle cx="30" cy="30" r="2"/>`
   expect outcome(body).report.format() == "groups: 0 -> 0, uses: 2 -> 0"
 }
+
+// Each puts a definition, in place of the %, somewhere inside the target `a`.
+const hiding_places: List<Text> = [
+  `<symbol id="a" overflow="visible">%<path/></symbol>`,
+  `<defs><g id="a"><g><g id="inner">%</g></g><path/></g></defs>`,
+  `<defs><g><symbol id="a" overflow="visible"><defs><defs>%</defs></defs><path/></symbol></g></defs>`,
+  `<symbol id="a" overflow="visible"><defs><g id="b">%<path/></g></defs><use href="#b"/></symbol>`,
+]
+
+test "each kind of unused definition stays, wherever it is, with or without an id" {
+  definition = each(
+    "<symbol%/>",
+    "<linearGradient%/>",
+    "<radialGradient%/>",
+    "<pattern%/>",
+    "<marker%/>",
+    "<clipPath%/>",
+    "<mask%/>",
+    "<filter%/>",
+    "<defs><rect%/></defs>",
+    "<defs><g%><rect/></g></defs>",
+    "<defs><g><text%/></g></defs>",
+  ).replace("%", each(` id="spare"`, ""))
+  for place in hiding_places {
+    holder = place.replace("%", definition)
+    expect drawn(holder + `<use href="#a"/>`) == holder + "<path/>"
+  }
+}
+
+test "a definition still goes if all those in it were used, whatever ids its shapes have" {
+  contents = each(
+    `<defs/><!--c--><g id="part"><path id="dot"/></g>`,
+    `<defs><path id="b"/></defs><use href="#b"/>`,
+    `<defs><g id="b"><path id="dot"/></g></defs><use href="#b"/>`,
+    `<defs><g><symbol id="b" overflow="visible"><path/></symbol></g></defs><use href="#b"/>`,
+  )
+
+  body = "<symbol id='a' overflow='visible'>{contents}</symbol><use href='#a'/>"
+  expect drawn(body).replace("<!--c-->", "") == "<path/>"
+}
+
+// Nests of definitions and groups, about half of which are used.
+data Hoard { rng: Rng, count: Int = 0, uses: Text = "", unused: List<Text> = [] }
+
+fn Hoard.contents(edit self, parent: Str, depth: Int) -> Text {
+  var all = ""
+  for _ in 0..=@rng.below(2) {
+    @count += 1
+    id = "n{@count}"
+    tags = ["path", "pattern", "mask", "defs", "defs", "symbol", "symbol", "g", "g"]
+    tag = tags[@rng.below(if depth > 0 { tags.size } else { 3 })]
+    if tag is "path" | "symbol" | "g" and @rng.chance(0.6) {
+      @uses.add("<use href='#{id}'/>")
+    } else if tag is "pattern" | "mask" | "symbol" or (parent == "defs" and tag != "defs") {
+      @unused.push(id)
+    }
+
+    inside = if tag == "path" or depth == 0 { "" } else { @contents(tag, depth - 1) }
+    overflow = if tag == "symbol" { "overflow='visible'" } else { "" }
+    all.add("<{tag} id='{id}' {overflow}>{inside}</{tag}>")
+  }
+
+  all
+}
+
+fn check_unused_definitions(seed: Int) {
+  var hoard = Hoard { rng: random.new(seed) }
+  contents = hoard.contents("svg", 3)
+  for is_deep in [false, true] {
+    Outcome { drawing, report: summary } = untangle("<svg>{contents}{hoard.uses}</svg>", is_deep)
+    for id in hoard.unused { expect drawing.count(" id=\"{id}\"") == 1 }
+    expect summary.after.uses == 0
+  }
+}
+
+test "however they're nested, no unused definition is lost and each use is resolved" (seed: u32) {
+  check_unused_definitions(seed)
+}
+
+test "nor in a thousand nests that are always tried" { check_unused_definitions(each(0..1000)) }
 
 test "a definition stays if it animates another shape" {
   definition =
