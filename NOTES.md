@@ -9,7 +9,8 @@ None.
 3. A group with opacity, clipping or an unsupported feature stays intact, and so do its contents.
    The only exception is a group that `--deep` opens.
 4. Uneven scaling is never folded into a stroked shape.
-5. Every identifier that's still referenced is still there, exactly once.
+5. Every identifier that's still referenced is still there, exactly once. So is every definition
+   that was never used, wherever it is.
 6. Every group that's kept is reported, with the reason.
 7. A group that's reported as kept for uneven scaling has uneven scaling in the output.
 8. Setting one property on an element leaves its other properties as they were.
@@ -49,9 +50,11 @@ None.
 - A drawing that's kept whole is reported with one reason. The root's bounding box comes after any
   other but being far from the origin, which is last.
 - Where an id is repeated, an XInclude counts as an external stylesheet. A script alone doesn't.
-- A definition is removed once all its uses are resolved, and so is an empty `<defs>`. One that was
-  never used stays, and so does one that holds a stylesheet, a font, a color profile or an
-  animation.
+- A definition is removed once all its uses are resolved, and so is an empty `<defs>`. It stays whole
+  if it holds one that was never used, a stylesheet, a font, a color profile or an animation.
+- A definition is a child of a `<defs>`, or a symbol, gradient, pattern, marker, clip path, mask or
+  filter. A drawn shape isn't one merely because it has an id. In a `<defs>`, another `<defs>` or a
+  `<g>` with no attributes is only a holder: its children are the definitions, and it goes with them.
 - A rectangle or an ellipse that's tilted or skewed becomes a path.
 - An arc that's half an ellipse, and is both stretched and tilted, is written with its radii a
   ten-thousandth short. Viewers lengthen them to fit.

@@ -189,11 +189,7 @@ fn Loader.pruned(self, take definition: Element) -> Element? {
   claim if result is some(rest) { svg.kind_of(rest) == svg.kind_of(old definition) }
 
   if @is_spent(definition) { return none }
-
-  // A group with an id is a definition in its own right, and has to stay whole.
-  kind = svg.kind_of(definition)
-  is_only_a_holder = kind is :defs or (kind is :group and definition.attributes.is_empty())
-  if not is_only_a_holder or @is_pinned(definition) { return definition }
+  if not is_only_a_holder(definition) or @is_pinned(definition) { return definition }
 
   var needed = List<Node>()
   children = replace(edit definition.children, [])
@@ -208,12 +204,33 @@ fn Loader.pruned(self, take definition: Element) -> Element? {
   if needed.is_empty() { none } else { Element { ..definition, children: needed } }
 }
 
+// A group with an id is a definition in its own right, and has to stay whole.
+fn is_only_a_holder(stored: Element) -> Bool {
+  kind = svg.kind_of(stored)
+  kind is :defs or (kind is :group and stored.attributes.is_empty())
+}
+
 fn Loader.is_spent(self, definition: Element) -> Bool {
-  id = definition.get("id") else return false
-  var is_spent = @library.is_reused(id)
+  if not @is_reused(definition) or @has_unused(definition, is_stored: true) { return false }
+
+  var is_spent = true
   definition.walk(element => {
     if @is_pinned(element) or svg.acts_from_afar(element) { is_spent = false }
   })
 
   is_spent
+}
+
+fn Loader.is_reused(self, element: Element) -> Bool {
+  element.get("id") is some(id) and @library.is_reused(id)
+}
+
+// Whether it is or holds a definition that no <use> names. It's stored if it's in a <defs>, with
+// nothing but holders between.
+fn Loader.has_unused(self, element: Element, is_stored: Bool) -> Bool {
+  kind = svg.kind_of(element)
+  is_holder = kind is :defs or (is_stored and is_only_a_holder(element))
+  is_definition = (is_stored and not is_holder) or kind is :symbol | :gradient | :definition
+  (is_definition and not @is_reused(element))
+    or element.children.any(child => child is :element(inner) and @has_unused(inner, is_holder))
 }

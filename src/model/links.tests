@@ -91,7 +91,7 @@ pub fn targets(id: Str) -> List<Text> {
     "<g id='{id}'><path/></g>",
     "<path id='p'/><use id='{id}' href='#p'/>",
     "<defs><path id='{id}'/></defs><use href='#{id}'/>",
-    "<defs><g id='p'><mask id='{id}'/><path/></g></defs><use href='#p'/>",
+    "<defs><g id='p'><defs><path id='{id}'/></defs><use href='#{id}'/></g></defs><use href='#p'/>",
     "<symbol id='p' overflow='visible'><path id='{id}'/></symbol><use href='#p'/>",
   ]
 }
