@@ -132,6 +132,26 @@ test "classes are followed, and overridden where a stroke is scaled" {
   ) == sheet + `<path class="b" d="M0 0 L2 0" fill="red" style="stroke-width:6"/><g class="c"/>`
 }
 
+test "icons that each bring a rule for the same class keep their rules" {
+  (red, blue) = (
+    `<style>.cls-1{fill:none;stroke:red}</style>`,
+    `<style>.cls-1{stroke:blue;stroke-width:2}</style>`,
+  )
+
+  line = `<path class="cls-1" d="M0 0h9"/>`
+  body = transformed("translate(1 5)", red + line)
+    + transformed("translate(11 5)", blue + line)
+    + transformed("translate(21 5)", red + line)
+  expect drawn(body)
+    == red
+      + `<path class="cls-1" d="M1 5 L10 5"/>`
+      + blue
+      + `<path class="cls-1" d="M11 5 L20 5"/>`
+      + red
+      + `<path class="cls-1" d="M21 5 L30 5"/>`
+  expect outcome(body).report.format() == "groups: 3 -> 0, uses: 0 -> 0"
+}
+
 test "a kept group keeps the opacity in its style attribute" {
   rect = `<rect width="4" height="4"/>`
   body = "<g fill='red'><g style='opacity:.5;fill:inherit'>{rect}</g></g>"

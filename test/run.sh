@@ -81,3 +81,20 @@ awk 'BEGIN { for (i = 1; i <= 150000; i++) print "a-" i }' | cmp - ids
   echo '</svg>'
 } | "$PROGRAM" --deep --names > out.svg 2> report
 grep -qF '<path id="a-1" d="m0 0h1"/>' out.svg
+
+# Each icon brings its own rule for one class, in one color or in many. This takes about a second.
+# If each shape went through every rule, it would take half an hour.
+for colors in 1 16000; do
+  awk -v colors="$colors" 'BEGIN {
+    print "<svg>"
+    for (i = 0; i < 16000; i++) {
+      printf "<g><style>.cls-1{fill:none;stroke:#%06x}</style>", i % colors
+      for (j = 0; j < 10; j++) printf "<path class=\"cls-1\" d=\"M0 0h9\"/>"
+      print "</g>"
+    }
+    print "</svg>"
+  }' > sheet.svg
+  timeout 60 "$PROGRAM" sheet.svg -o out.svg 2> report
+  grep -qxF 'groups: 16000 -> 0, uses: 0 -> 0' report
+  test "$(grep -cxF '  <path class="cls-1" d="M0 0h9"/>' out.svg)" = 160000
+done
