@@ -1,3 +1,5 @@
+import random
+
 fn sheet() -> Stylesheet {
   var rules = Stylesheet()
   _ = rules.add(`.blue{fill:blue;stroke:blue}`)
@@ -94,3 +96,54 @@ test "and whichever others there are, in any order" (choices: List<u8>) {
   inline = choices.map(choice => declarations[Int(choice) % declarations.size])
   check_setting("g", "stroke", inline)
 }
+
+// Few classes and properties, so that rules often clash. Order matters to each of these: as a
+// fallback, a shorthand, an effect or the first thing that's unsupported.
+table Clash  | declaration: Str {
+  red        | "fill:red"
+  tan        | "fill:tan"
+  wide_gamut | "fill:oklch(.6 .2 30)"
+  inherited  | "fill:inherit"
+  stroked    | "stroke:red"
+  markers    | "marker:url(#a)"
+  no_markers | "marker:none"
+  marker_end | "marker-end:url(#b)"
+  faded      | "opacity:.5"
+  blurred    | "filter:blur(1px)"
+  unknown    | "unheard-of:1"
+}
+
+const clashing_properties = 7
+const class_lists: List<Text> = ["a", "b", "c", "b a", "a a c"]
+
+// An element is read just as if each rule that it matches were written out in its style attribute.
+fn check_rules(seed: Int) {
+  var rng = random.new(seed), rules = Stylesheet(), written_out = ""
+  classes = class_lists[rng.below(class_lists.size)]
+  for _ in 0..rng.below(60) {
+    selected = class_lists[rng.below(class_lists.size)].words().map(class => "{class}")
+    var body = ""
+    for _ in 0..rng.below(3) {
+      body.add("{Clash.all[rng.below(Clash.all.size)].declaration};")
+    }
+
+    expect rules.add(".{selected.join(",.")}\{{body}\}")
+    if selected.any(class => classes.words().has(class)) { written_out.add(body) }
+  }
+
+  for inline in ["", Clash.red.declaration, Clash.wide_gamut.declaration] {
+    source = "<svg><g fill='tan' class='{classes}' style='{inline}'/></svg>"
+    found = of(svg.parse(source).root.first(), rules)
+    expected = features("<g fill='tan' style='{written_out}{inline}'/>")
+    expect found == expected and found.look.style.keys() == expected.look.style.keys()
+  }
+
+  // What each element has to go through doesn't grow with the number of rules.
+  expect rules.declarations_for("a").size <= 3 * clashing_properties
+}
+
+test "however many rules there are, an element gets all that they say, in short" (seed: u32) {
+  check_rules(seed)
+}
+
+test "so it does from a thousand sheets that are always tried" { check_rules(each(0..1000)) }
