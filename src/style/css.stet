@@ -72,9 +72,14 @@ pub fn can_hold(value: Str) -> Bool {
     or (parse_declarations("a:{value};b:c") is some([first, _]) and first.value == value)
 }
 
-pub type Stylesheet { rules: List<List<Declaration>>, rules_by_class: Map<Text, List<Int>> }
+// `by_class` has a history for each property that a class's rules set.
+pub type Stylesheet { declarations: List<Declaration>, by_class: Map<Text, Map<Text, History>> }
 
-pub fn Stylesheet.new() -> Stylesheet { Stylesheet { rules: [], rules_by_class: Map() } }
+// The only declarations of a property that can matter, as indexes. The first fixes its place among
+// the others, the last wins, and a viewer may fall back on the last that had another value.
+data History { first: Int, fallback: Int, last: Int }
+
+pub fn Stylesheet.new() -> Stylesheet { Stylesheet { declarations: [], by_class: Map() } }
 
 // Adds the rules of a <style> element, and returns whether they were all understood.
 pub fn Stylesheet.add(edit self, source: Str) -> Bool {
@@ -83,26 +88,40 @@ pub fn Stylesheet.add(edit self, source: Str) -> Bool {
     if rule.is_blank() { continue }
     (selectors, some(body)) = rule.cut('{') else return false
     if selectors.trim() == "@font-face" { continue }
-    declarations = parse_declarations(body) else return false
-    @rules.push(declarations)
+    start = @declarations.size
+    @declarations.append(parse_declarations(body) else return false)
     for selector in selectors.split(',') {
       class = selector.trim().strip_prefix(".") else return false
       if not is_identifier(class) { return false }
-      @rules_by_class.get_or_insert(class, []).push(@rules.size - 1)
+      for at in start..@declarations.size { @record(class, at) }
     }
   }
 
   true
 }
 
-// What the rules say about an element with this class attribute. Later declarations win.
+fn Stylesheet.record(edit self, class: Str, at: Int) {
+  declaration = @declarations[at]
+  edit history = @by_class
+    .get_or_insert(class, Map())
+    .get_or_insert(declaration.name, History { first: at, fallback: at, last: at })
+  if @declarations[history.last].value != declaration.value { history.fallback = history.last }
+  history.last = at
+}
+
+// What the rules say about an element with this class attribute, without the declarations that
+// can't matter. Later ones win.
 pub fn Stylesheet.declarations_for(self, classes: Str) -> List<Declaration> {
   var matching = List<Int>()
   for class in classes.words() {
-    if @rules_by_class.get(class) is some(indexes) { matching.extend(indexes) }
+    for _, history in @by_class.get(class) else continue {
+      matching.extend([history.first, history.fallback, history.last])
+    }
   }
 
-  matching.sorted().flat_map(index => @rules[index])
+  matching.sort()
+  matching.dedup()
+  matching.map(at => @declarations[at])
 }
 
 pub fn is_identifier(text: Str) -> Bool {
