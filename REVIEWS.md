@@ -1,4 +1,6 @@
 # Reviews
+Bugs 1, 2, 3, 6 and 7 below have since been fixed, and the others are open. The owner has decided
+that the known gaps stay as they are.
 
 ## 2027-01-08, of 209f20e
 I read all the code, and compared librsvg 2.54's pixels before and after, on about 70 hand-made
