@@ -50,8 +50,8 @@ None.
 - A drawing that's kept whole is reported with one reason. A script, a stylesheet or an unsupported
   root comes first, then the root's bounding box, and then being far from the origin.
 - Where an id is repeated, an XInclude counts as an external stylesheet. A script alone doesn't.
-- A definition is removed once all its uses are resolved, and so is an empty `<defs>`. It stays whole
-  if it holds one that was never used, a stylesheet, a font, a color profile or an animation.
+- A definition is removed once all its uses are resolved, and so is an empty `<defs>`. It stays
+  whole if it holds one that was never used, a stylesheet, a font, a color profile or an animation.
 - A definition is a child of a `<defs>`, or a symbol, gradient, pattern, marker, clip path, mask or
   filter. A drawn shape isn't one merely because it has an id. In a `<defs>`, another `<defs>` or a
   `<g>` with no attributes is only a holder: its children are the definitions, and it goes when
