@@ -1,23 +1,11 @@
 // What `--deep` opens, and what it leaves. src/untangle.tests compares it with the model.
+import ./end_to_end/helpers { drawn, folded, nested, on_one_line, outcome, reasons, tower }
 import ./svg
-import ./untangle { Outcome, untangle }
-
-fn outcome(body: Str) -> Outcome { untangle("<svg>{body}</svg>", is_deep: true) }
-
-// The contents of the untangled drawing, on one line.
-fn drawn(body: Str) -> Text {
-  lines = outcome(body).drawing.lines().map(line => "{line.trim()}")
-  lines.join("").trim_prefix("<svg>").trim_suffix("</svg>")
-}
-
-fn reasons(body: Str) -> List<Text> { outcome(body).report.kept.map(each => each.reason.explain()) }
 
 fn totals(body: Str) -> Text {
-  outcome(body).report.format().lines().last() else panic("a report ends with its totals")
+  outcome(body, is_deep: true).report.format().lines().last()
+    else panic("a report ends with its totals")
 }
-
-const nested = `<g transform="scale(2)"><path d="m1 1h1"/></g>`
-const folded = `<path d="M2 2 L4 2"/>`
 
 test "a group with effects stays, even around nothing, and its contents are untangled" {
   (attribute, reason) = each(
@@ -29,15 +17,15 @@ test "a group with effects stays, even around nothing, and its contents are unta
     (`opacity=".5" aria-label="eye"`, "it has opacity"),
   )
 
-  expect drawn("<g {attribute}>{nested}</g>") == "<g {attribute}>{folded}</g>"
-  expect reasons("<g {attribute}>{nested}</g>") == [reason]
-  expect drawn("<g {attribute}><g/></g>") == "<g {attribute}/>"
+  expect drawn("<g {attribute}>{nested}</g>", is_deep: true) == "<g {attribute}>{folded}</g>"
+  expect reasons("<g {attribute}>{nested}</g>", is_deep: true) == [reason]
+  expect drawn("<g {attribute}><g/></g>", is_deep: true) == "<g {attribute}/>"
 }
 
 test "two opened groups are never merged" {
   group = "<g opacity=\".5\">{folded}</g>"
   body = each(group + group, "<g opacity=\".5\">{group}</g>")
-  expect drawn(body) == body
+  expect drawn(body, is_deep: true) == body
 }
 
 test "an opened group takes in the groups around it, at any depth, and keeps its own look" {
@@ -45,7 +33,7 @@ test "an opened group takes in the groups around it, at any depth, and keeps its
     + `<rect x="1" y="1" width="4" height="4"/>`
     + `<g opacity=".5"><g transform="translate(3 3)" fill="red"><circle cx="1" cy="1" r="2"/></g></g>`
     + `<rect x="4" y="4" width="4" height="4"/></g></g></g>`
-  expect drawn(body)
+  expect drawn(body, is_deep: true)
     == `<g opacity=".5" fill="blue" transform="translate(10 0)">`
       + `<rect x="2" y="2" width="8" height="8"/>`
       + `<g opacity=".5" transform="scale(2 2)"><circle cx="4" cy="4" r="2" fill="red"/></g>`
@@ -58,23 +46,24 @@ test "a stroke that's inherited through an opened group still counts" {
   stretched = `<g transform="scale(0.5 1)"><line x1="4" y1="10" x2="4" y2="20"/></g>`
   body =
     start + `<g transform="scale(3)"><line x1="1" y1="1" x2="5" y2="1"/></g>` + stretched + "</g>"
-  expect drawn(body)
+  expect drawn(body, is_deep: true)
     == start + `<line x1="3" y1="3" x2="15" y2="3" stroke-width="6"/>` + stretched + "</g>"
-  expect reasons(body)
+  expect reasons(body, is_deep: true)
     == ["it has opacity", "its uneven scaling can't be folded into the stroked <line> on line 1"]
-  expect reasons("<g stroke='red'><g opacity='.5'>{stretched}</g></g>") == reasons(body)
+  expect reasons("<g stroke='red'><g opacity='.5'>{stretched}</g></g>", is_deep: true)
+    == reasons(body, is_deep: true)
 }
 
 test "a group is opened in a copy too, and in the original once nothing refers to it" {
-  expect drawn("<g id='a' opacity='.5'>{nested}</g><use href='#a' x='1'/>")
+  expect drawn("<g id='a' opacity='.5'>{nested}</g><use href='#a' x='1'/>", is_deep: true)
     == "<g id=\"a\" opacity=\".5\">{folded}</g>"
       + "<g opacity=\".5\" transform=\"translate(1 0)\">{folded}</g>"
 }
 
 test "inside an opened group, uses are resolved and spent definitions go" {
   body = "<g opacity='.5'><defs><g id='a'>{nested}</g></defs><use href='#a'/><use href='#b'/></g>"
-  expect drawn(body) == "<g opacity=\".5\">{folded}<use href=\"#b\"/></g>"
-  expect reasons(body) == ["it has opacity", "its target isn't in this file"]
+  expect drawn(body, is_deep: true) == "<g opacity=\".5\">{folded}<use href=\"#b\"/></g>"
+  expect reasons(body, is_deep: true) == ["it has opacity", "its target isn't in this file"]
 }
 
 test "a hidden or a referenced group stays intact inside an opened one" {
@@ -82,7 +71,7 @@ test "a hidden or a referenced group stays intact inside an opened one" {
     + `<g id="badge" opacity=".5"><g><circle r="2"/></g></g>`
   label = `<rect width="9" height="9" aria-labelledby="badge"/>`
   body = "<g opacity='.5'><g>{intact}</g></g>{label}"
-  expect drawn(body) == "<g opacity=\".5\">{intact}</g>{label}"
+  expect drawn(body, is_deep: true) == "<g opacity=\".5\">{intact}</g>{label}"
   expect totals(body) == "groups: 6 -> 5, uses: 0 -> 0"
 }
 
@@ -100,8 +89,8 @@ test "whatever else was intact still is, and is reported as it was" {
     "<style>g\{fill:red\}</style>{faded}",
   )
 
-  expect outcome(body) == untangle("<svg>{body}</svg>")
-  expect drawn(body).contains(faded)
+  expect outcome(body, is_deep: true) == outcome(body)
+  expect drawn(body, is_deep: true).contains(faded)
 }
 
 test "a clipped frame is cleared out, but only with --deep" {
@@ -110,12 +99,12 @@ test "a clipped frame is cleared out, but only with --deep" {
   body = start
     + `<g id="Mark" transform="translate(5 5)"><g fill="red"><circle cx="4" cy="4" r="3"/></g></g>`
     + `<g id="Word" transform="rotate(90)"><path d="M10 -10 L20 -10 L20 -20 Z"/></g></g>`
-  expect drawn(body)
+  expect drawn(body, is_deep: true)
     == start + `<circle cx="9" cy="9" r="3" fill="red"/><path d="M10 10 L10 20 L20 20 Z"/></g>`
   expect totals(body) == "groups: 4 -> 1, uses: 0 -> 0"
 
-  shallow = untangle("<svg>{body}</svg>")
-  expect shallow.drawing.lines().map(line => line.trim()).join("") == "<svg>{body}</svg>"
+  shallow = outcome(body)
+  expect on_one_line(shallow.drawing) == "<svg>{body}</svg>"
   expect shallow.report.after.groups == 4
 }
 
@@ -126,15 +115,15 @@ fn masked(contents: Str) -> Text { "{fade}<g mask=\"url(#fade)\">{contents}</g>"
 test "a masked group is opened if nothing in it tilts" {
   body = `<defs><circle id="dot" cx="5" cy="5" r="4"/></defs>`
     + masked(`<g fill="green"><use href="#dot" x="10" y="20"/></g>`)
-  expect drawn(body) == masked(`<circle cx="15" cy="25" r="4" fill="green"/>`)
+  expect drawn(body, is_deep: true) == masked(`<circle cx="15" cy="25" r="4" fill="green"/>`)
   expect totals(body) == "groups: 2 -> 1, uses: 1 -> 0"
 }
 
 const tilted = `<g transform="rotate(45 20 20)"><circle cx="20" cy="20" r="10"/></g>`
 
 test "it stays intact if something does, and the report says what" {
-  expect drawn(masked(tilted)) == masked(tilted)
-  expect reasons(masked("\n{tilted}")) == [
+  expect drawn(masked(tilted), is_deep: true) == masked(tilted)
+  expect reasons(masked("\n{tilted}"), is_deep: true) == [
     "it has a mask, and its bounding box could change, since <g> on line 2 has a transform that tilts",
     "it's inside <g> on line 1, which stays intact",
   ]
@@ -143,8 +132,8 @@ test "it stays intact if something does, and the report says what" {
 // Whether the group with this attribute is left intact around `contents`, for its bounding box.
 fn is_held(attribute: Str, contents: Str, definitions: Str = "") -> Bool {
   body = "<g {attribute}>{contents}{nested}</g><defs>{definitions}</defs>"
-  is_blamed = reasons(body)[0].contains("bounding box")
-  expect is_blamed == drawn(body).contains("{contents}{nested}</g>")
+  is_blamed = reasons(body, is_deep: true)[0].contains("bounding box")
+  expect is_blamed == drawn(body, is_deep: true).contains("{contents}{nested}</g>")
   is_blamed
 }
 
@@ -240,15 +229,17 @@ test "a transform tilts unless horizontal lines stay horizontal and vertical one
 
 test "the group's own tilt doesn't count, nor one around it, but that of a group inside does" {
   turned = "<g {blurred} transform=\"rotate(9)\">{nested}</g>"
-  expect drawn(turned) == "<g {blurred} transform=\"rotate(9)\">{folded}</g>"
-  expect drawn("<g transform='rotate(90)'><g {blurred}>{nested}</g></g>")
+  expect drawn(turned, is_deep: true) == "<g {blurred} transform=\"rotate(9)\">{folded}</g>"
+  expect drawn("<g transform='rotate(90)'><g {blurred}>{nested}</g></g>", is_deep: true)
     == "<g {blurred} transform=\"matrix(0 1 -1 0 0 0)\">{folded}</g>"
   expect is_held(blurred, turned)
 }
 
 test "each group that's sized by its box is judged by its own contents" {
-  expect drawn("<g opacity='.5'><g {blurred}>{nested}</g><g><g {blurred}>{tilted}</g></g></g>")
-    == "<g opacity=\".5\"><g {blurred}>{folded}</g><g {blurred}>{tilted}</g></g>"
+  expect drawn(
+    "<g opacity='.5'><g {blurred}>{nested}</g><g><g {blurred}>{tilted}</g></g></g>",
+    is_deep: true,
+  ) == "<g opacity=\".5\"><g {blurred}>{folded}</g><g {blurred}>{tilted}</g></g>"
 }
 
 test "a tilt or anything unsupported counts wherever it is, even at the end of several uses" {
@@ -292,10 +283,10 @@ test "a use with an effect becomes a group around a copy of its target" {
     + `<defs><circle id="dot" cx="25" cy="5" r="8"/></defs>`
     + "\n"
     + `<use href="#dot" x="4" y="10" fill="red" clip-path="url(#frame)"/>`
-  expect drawn(body)
+  expect drawn(body, is_deep: true)
     == frame
       + `<g fill="red" clip-path="url(#frame)" transform="translate(4 10)"><circle cx="25" cy="5" r="8"/></g>`
-  expect outcome(body).report.format()
+  expect outcome(body, is_deep: true).report.format()
     == "line 2: kept <g>: it has clipping\ngroups: 0 -> 1, uses: 1 -> 0"
 }
 
@@ -306,7 +297,7 @@ test "the group has the use's other attributes in order, and its title" {
   reference =
     `<use id="u" width="9" transform="scale(2)" xlink:href="#a" y="3" class="k" height="9" `
       + `xlink:title="t" opacity=".5" href="#a" data-n="1"><title>Eye</title></use>`
-  expect drawn(with_target(nested, reference))
+  expect drawn(with_target(nested, reference), is_deep: true)
     == `<g id="u" transform="scale(2) translate(0 3)" class="k" xlink:title="t" opacity=".5" data-n="1">`
       + "<title>Eye</title>{folded}</g>"
 }
@@ -314,13 +305,13 @@ test "the group has the use's other attributes in order, and its title" {
 test "a declaration of XLink goes with the link" {
   reference =
     `<use xmlns:l="http://www.w3.org/1999/xlink" l:href="#a" l:type="simple" opacity=".5"/>`
-  expect drawn(with_target(nested, reference)) == "<g opacity=\".5\">{folded}</g>"
+  expect drawn(with_target(nested, reference), is_deep: true) == "<g opacity=\".5\">{folded}</g>"
 }
 
 test "a use and its target each keep their own effect, in a copy too" {
   body = `<defs><g id="a" opacity=".2"><path/></g><use id="b" href="#a" opacity=".3"/></defs>`
     + `<g fill="red"><use href="#b" opacity=".4"/></g>`
-  expect drawn(body)
+  expect drawn(body, is_deep: true)
     == `<g opacity=".4" fill="red"><g opacity=".3"><g opacity=".2"><path/></g></g></g>`
 }
 
@@ -330,15 +321,18 @@ test "a use stays if its group would be intact for its bounding box" {
     ("<a/>", "<a> on line 1 is unsupported"),
   )
   body = "<use href=\"#a\" {blurred}/>" + with_target(target, "")
-  expect drawn(body) == body
-  expect reasons(body)[0] == "it has a filter, and its bounding box could change, since {cause}"
+  expect drawn(body, is_deep: true) == body
+  expect reasons(body, is_deep: true)[0]
+    == "it has a filter, and its bounding box could change, since {cause}"
 }
 
 test "its target's own tilt counts, and its own doesn't" {
   body = "<use href=\"#a\" {blurred}/><defs><path id=\"a\" transform=\"rotate(9)\"/></defs>"
-  expect drawn(body) == body
-  expect drawn(with_target(nested, "<use href='#a' {blurred} transform='rotate(9)'/>"))
-    == "<g {blurred} transform=\"rotate(9)\">{folded}</g>"
+  expect drawn(body, is_deep: true) == body
+  expect drawn(
+    with_target(nested, "<use href='#a' {blurred} transform='rotate(9)'/>"),
+    is_deep: true,
+  ) == "<g {blurred} transform=\"rotate(9)\">{folded}</g>"
 }
 
 test "every other reason for keeping a use still applies" {
@@ -360,29 +354,25 @@ test "every other reason for keeping a use still applies" {
   )
 
   body = "<use href=\"#a\" opacity=\".5\"{attribute}/>{rest}"
-  expect drawn(body) == body and reasons(body)[0] == reason
+  expect drawn(body, is_deep: true) == body and reasons(body, is_deep: true)[0] == reason
 }
 
-// Definitions in which each level has faded uses of the one below, and a use of the top one.
-fn tower(levels: Int, uses_per_level: Int) -> Text {
-  var body = `<defs><path id="n0"/>`
-  for level in 0..levels {
-    uses = "<use href='#n{level}' opacity='.5'/>".repeat(uses_per_level)
-    body.add("<g id='n{level + 1}'>{uses}</g>")
-  }
-
-  "{body}</defs><use href='#n{levels}' opacity='.5'/>"
+// Only `--deep` resolves these uses.
+fn faded_tower(levels: Int, uses_per_level: Int) -> Text {
+  tower(levels, uses_per_level, `opacity=".5"`) + `<use href="#n0" opacity=".5"/>`
 }
 
 test "the limits on size and nesting count the copies that only --deep makes" {
   set_time_limit(120s)
-  expect reasons(tower(80, 10)).last() == "it stands for too many elements to copy"
-  expect totals(tower(1364, 1)) == "groups: 1364 -> 1365, uses: 1365 -> 0"
-  expect outcome(tower(1365, 1)) fails svg.InvalidDrawing { .. }
+  expect reasons(faded_tower(80, 10), is_deep: true).last()
+    == "it stands for too many elements to copy"
+  expect totals(faded_tower(1364, 1)) == "groups: 1364 -> 1365, uses: 1365 -> 0"
+  expect outcome(faded_tower(1365, 1), is_deep: true) fails svg.InvalidDrawing { .. }
 
   reference = each(`<use href="#a" opacity=".5"/>`, `<g opacity=".5"><use href="#a"/></g>`)
   body = with_target("<image href='{"a".repeat(1_000_000)}'/>", reference.repeat(101))
-  expect reasons(body).last() == "copies of its target would make the drawing too large"
+  expect reasons(body, is_deep: true).last()
+    == "copies of its target would make the drawing too large"
 }
 
 fn nest(attribute: Str, depth: Int, contents: Str) -> Text {
@@ -395,10 +385,10 @@ test "the limit on nesting counts what stays intact in a copy" {
   // A target is measured once, and here that's done for a use at the top.
   start = with_target(nest("display='none'", 2000, "<path/>"), "<use href='#a'/>")
   deepest = start + nest("opacity='.5'", 2092, "<use href='#a'/>")
-  expect svg.parse(outcome(deepest).drawing).root.depth() == 4094
+  expect svg.parse(outcome(deepest, is_deep: true).drawing).root.depth() == 4094
 
   too_deep = start + nest("opacity='.5'", 2093, "<use href='#a'/>")
-  expect outcome(too_deep) fails svg.InvalidDrawing { message }
+  expect outcome(too_deep, is_deep: true) fails svg.InvalidDrawing { message }
     and message == "groups and references are nested more than 4096 deep"
-  expect untangle("<svg>{too_deep}</svg>").report.after.uses == 1
+  expect outcome(too_deep).report.after.uses == 1
 }

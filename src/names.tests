@@ -1,4 +1,5 @@
 // What `--names` names, and what it leaves.
+import ./end_to_end/helpers { on_one_line }
 import ./model/namer
 import ./model/outline
 import ./model/painter
@@ -6,12 +7,11 @@ import ./untangle { untangle }
 import ./xml/reader
 
 // The contents of the named drawing, on one line. The root has an id, which gives no name.
-fn drawn(body: Str, is_deep: Bool = false) -> Text {
+fn with_names(body: Str, is_deep: Bool = false) -> Text {
   source = "<svg id='Layer_1'>{body}</svg>"
   named = untangle(source, is_deep, adds_names: true)
   expect named.report.format() == untangle(source, is_deep).report.format()
-  lines = named.drawing.lines().map(line => "{line.trim()}")
-  lines.join("").trim_prefix(`<svg id="Layer_1">`).trim_suffix("</svg>")
+  on_one_line(named.drawing).trim_prefix(`<svg id="Layer_1">`).trim_suffix("</svg>")
 }
 
 test "only with --names, shapes that have no id are numbered in painting order" {
@@ -22,7 +22,7 @@ test "only with --names, shapes that have no id are numbered in painting order" 
     + `</g>`
     + `<g id="Stem"><rect x="1" y="2" width="3" height="4"/></g>`
 
-  expect drawn(body)
+  expect with_names(body)
     == `<circle id="Leaves-1" cx="15" cy="5" r="2" fill="green"/>`
       + `<circle id="Bud" cx="25" cy="5" r="2" fill="green"/>`
       + `<circle id="Leaves-2" cx="35" cy="5" r="2" fill="green"/>`
@@ -45,7 +45,7 @@ test "the nearest dissolved group that has an id gives the name, as it's written
     + `</g>`
     + `<g><circle r="5"/></g>`
 
-  expect drawn(body)
+  expect with_names(body)
     == `<rect width="100" height="100" fill="white"/>`
       + `<circle id="Logo-1" r="1"/>`
       + `<circle id="Left wing-1" r="2"/>`
@@ -63,7 +63,7 @@ test "a copy is named from its use and the groups around that" {
     + `</g>`
     + `<use href="#petal" x="40"/>`
 
-  expect drawn(body)
+  expect with_names(body)
     == `<circle id="Top-1" cx="11" cy="1" r="1"/>`
       + `<rect id="Top-2" x="10" y="2" width="2" height="5"/>`
       + `<circle id="Flower-1" cx="21" cy="1" r="1"/>`
@@ -81,7 +81,7 @@ test "the search stops at a kept group" {
     + `<circle r="4"/>`
     + `</g>`
 
-  expect drawn(body)
+  expect with_names(body)
     == `<circle id="Badge-1" r="1"/>`
       + `<g id="Word">`
       + `<title>Acme</title>`
@@ -101,7 +101,7 @@ test "an intact group has no names in it, unless --deep opens it" {
     + `<circle r="4"/>`
     + `</g>`
 
-  expect drawn(body)
+  expect with_names(body)
     == `<clipPath id="frame">`
       + `<rect width="30" height="30"/>`
       + `</clipPath>`
@@ -114,7 +114,7 @@ test "an intact group has no names in it, unless --deep opens it" {
       + `</g>`
       + `<circle id="Page-1" r="4"/>`
 
-  expect drawn(body, is_deep: true)
+  expect with_names(body, is_deep: true)
     == `<clipPath id="frame">`
       + `<rect width="30" height="30"/>`
       + `</clipPath>`
@@ -134,7 +134,7 @@ test "text and images are named, but no definition, use or part of a text" {
     + `<text x="5" y="40">Acme <tspan fill="red">Ltd</tspan></text>`
     + `</g>`
 
-  expect drawn(body)
+  expect with_names(body)
     == `<clipPath id="round">`
       + `<circle cx="10" cy="10" r="10"/>`
       + `</clipPath>`
@@ -145,7 +145,7 @@ test "text and images are named, but no definition, use or part of a text" {
 
 test "a group that's kept at first, and dissolved in the end, gives its name" {
   line = `<line y2="1" stroke="red"/>`
-  expect drawn(
+  expect with_names(
     `<g id="a" transform="scale(2 1)"><g id="b" transform="scale(.5 1)">`
       + line
       + `</g><g transform="scale(.5 1)">`
@@ -156,16 +156,16 @@ test "a group that's kept at first, and dissolved in the end, gives its name" {
 
 test "a use that becomes a kept group gives no name" {
   body = `<defs><path id="p"/></defs><g id="a"><use id="u" href="#p" opacity=".5"/></g>`
-  expect drawn(body, is_deep: true) == `<g id="u" opacity=".5"><path/></g>`
+  expect with_names(body, is_deep: true) == `<g id="u" opacity=".5"><path/></g>`
 }
 
 test "a use inside a target gives no name to its copies" {
-  expect drawn(`<path id="p"/><g id="a"><use id="b" href="#p"/></g><use id="c" href="#a"/>`)
+  expect with_names(`<path id="p"/><g id="a"><use id="b" href="#p"/></g><use id="c" href="#a"/>`)
     == `<path id="p"/><path id="b-1"/><path id="c-1"/>`
 }
 
 test "the report doesn't mention a new id" {
-  expect drawn(`<g transform="scale(2 1)"><g id="a"><path stroke="red"/></g></g>`)
+  expect with_names(`<g transform="scale(2 1)"><g id="a"><path stroke="red"/></g></g>`)
     == `<g transform="scale(2 1)"><path id="a-1" stroke="red"/></g>`
 }
 
@@ -185,38 +185,40 @@ test "a number is skipped if the output has that id, or refers to it" {
     `<use href="this-file.svg#a%2D2"/>`,
   )
 
-  expect drawn(`<g id="a"><path/><path/></g>` + other) == `<path id="a-1"/><path id="a-3"/>` + other
+  expect with_names(`<g id="a"><path/><path/></g>` + other)
+    == `<path id="a-1"/><path id="a-3"/>` + other
 }
 
 test "an id that has gone is free again" {
-  expect drawn(
+  expect with_names(
     `<g id="a"><path/><g id="a-1"><path/></g><use id="a-2" href="#a-3"/><path/></g><defs><line id="a-3"/></defs>`
   ) == `<path id="a-1"/><path id="a-1-1"/><line id="a-2-1"/><path id="a-2"/>`
 }
 
 test "groups that have the same id share a count" {
-  expect drawn(`<g id="a"><path/></g><g id="a"><path/></g>`) == `<path id="a-1"/><path id="a-2"/>`
+  expect with_names(`<g id="a"><path/></g><g id="a"><path/></g>`)
+    == `<path id="a-1"/><path id="a-2"/>`
 }
 
 test "an element that loses a repeated id counts as having none" {
-  expect drawn(`<path id="p"/><g id="a"><path id="p"/><g id="p"><path/></g></g><a href="#p"/>`)
+  expect with_names(`<path id="p"/><g id="a"><path id="p"/><g id="p"><path/></g></g><a href="#p"/>`)
     == `<path id="p"/><path id="a-1"/><path id="a-2"/><a href="#p"/>`
 }
 
 test "an empty id gives no name, and a hidden shape is named" {
-  expect drawn(`<g id="a"><g id=""><path id=""/><path display="none"/></g></g>`)
+  expect with_names(`<g id="a"><g id=""><path id=""/><path display="none"/></g></g>`)
     == `<path id=""/><path id="a-1" display="none"/>`
 }
 
 test "a name may look like markup or a reference" {
   name = each("é &amp; &quot;&lt;", "url(#p)", "x#p")
-  expect drawn("<defs><path id='p'/></defs><g id='{name}'><use href='#p'/></g>")
+  expect with_names("<defs><path id='p'/></defs><g id='{name}'><use href='#p'/></g>")
     == "<path id=\"{name}-1\"/>"
 }
 
 test "nothing is named if the whole drawing's structure is kept" {
   body = `<script/><g id="a"><path/></g>`
-  expect drawn(body) == body
+  expect with_names(body) == body
 }
 
 fn check_against_model(seed: Int) {

@@ -1,4 +1,5 @@
 // What a drawing's root rules out for all that's in it.
+import ./end_to_end/helpers { on_one_line }
 import ./model/artist
 import ./model/outline
 import ./model/painter
@@ -11,8 +12,6 @@ fn reasons_if_kept(source: Str, is_deep: Bool) -> List<Text>? {
   if on_one_line(outcome.drawing) != source { return none }
   outcome.report.kept.map(each => each.reason.explain())
 }
-
-fn on_one_line(drawing: Str) -> Text { drawing.lines().map(line => line.trim()).join("") }
 
 const filtered = `<svg viewBox="0 0 160 160" filter="url(#f)">`
   + `<filter id="f"><feOffset dx="20" dy="20"/></filter>`

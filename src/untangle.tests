@@ -1,26 +1,11 @@
 import random { Rng }
+import ./end_to_end/helpers { drawn, nested, outcome, reasons, tower }
 import ./model/artist
 import ./model/links
 import ./model/outline
 import ./model/painter
 import ./model/pen { Pen }
 import ./model/steps as triangles { Name, Step, Tag, Trait }
-
-fn outcome(body: Str) -> Outcome { untangle("<svg>{body}</svg>") }
-
-// The contents of the untangled drawing, on one line.
-fn drawn(body: Str) -> Text {
-  outcome(body).drawing
-    .lines()
-    .map(line => line.trim())
-    .join("")
-    .trim_prefix("<svg>")
-    .trim_suffix("</svg>")
-}
-
-fn reasons(body: Str) -> List<Text> { outcome(body).report.kept.map(each => each.reason.explain()) }
-
-const nested = `<g transform="scale(2)"><path d="m1 1h1"/></g>`
 
 test "nested groups dissolve into their shapes, in order" {
   expect drawn(
@@ -616,23 +601,18 @@ test "any other size changes nothing" {
   expect drawn("<defs><path id='a'/></defs><use href='#a' width='9' height='2mm'/>") == "<path/>"
 }
 
-// Definitions in which each level uses the one below several times, and a use of the top one.
-fn tower(levels: Int, uses_per_level: Int) -> Text {
-  var body = `<defs><path id="n0"/>`
-  for level in 0..levels {
-    body.add("<g id='n{level + 1}'>{"<use href='#n{level}'/>".repeat(uses_per_level)}</g>")
-  }
-
-  "<use href='#n{levels}'/>{body}</defs>"
+// The use comes first, so that the whole tower is measured in one descent.
+fn used_tower(levels: Int, uses_per_level: Int) -> Text {
+  `<use href="#n0"/>` + tower(levels, uses_per_level)
 }
 
 test "references can't exhaust the memory or the stack" {
-  expect reasons(tower(80, 10))[0] == "it stands for too many elements to copy"
-  expect outcome(tower(3000, 1)) fails svg.InvalidDrawing { .. }
+  expect reasons(used_tower(80, 10))[0] == "it stands for too many elements to copy"
+  expect outcome(used_tower(3000, 1)) fails svg.InvalidDrawing { .. }
 
   // Each level is loaded as a use, the group that it stands for, and its target.
-  expect drawn(tower(1364, 1)) == "<path/>"
-  expect outcome(tower(1365, 1)) fails svg.InvalidDrawing { .. }
+  expect drawn(used_tower(1364, 1)) == "<path/>"
+  expect outcome(used_tower(1365, 1)) fails svg.InvalidDrawing { .. }
 }
 
 // Each way for an element to hold a megabyte.
@@ -670,7 +650,7 @@ test "a definition goes once all its uses are resolved" {
   glyph = `<defs><g><symbol id="a" overflow="visible"><path d="M0 0"/></symbol></g></defs>`
   expect drawn(glyph + `<use href="#a" x="1"/><use href="#a" x="2"/>`)
     == `<path d="M1 0"/><path d="M2 0"/>`
-  expect drawn(tower(3, 2)) == "<path/>".repeat(8)
+  expect drawn(used_tower(3, 2)) == "<path/>".repeat(8)
 }
 
 test "a definition stays if it was never used, or anything in it is still needed" {
