@@ -23,6 +23,12 @@ pub fn on_one_line(drawing: Str) -> Text { drawing.lines().map(line => line.trim
 pub const nested = `<g transform="scale(2)"><path d="m1 1h1"/></g>`
 pub const folded = `<path d="M2 2 L4 2"/>`
 
+pub fn transformed(transform: Str, contents: Str) -> Text {
+  "<g transform=\"{transform}\">{contents}</g>"
+}
+
+pub const stroked_line = `<line x2="5" stroke="red"/>`
+
 // Definitions in which each level uses the one below several times. The top one is `#n0`, and each
 // use has the `attributes`.
 pub fn tower(levels: Int, uses_per_level: Int, attributes: Str = "") -> Text {

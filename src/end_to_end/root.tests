@@ -1,10 +1,10 @@
 // What a drawing's root rules out for all that's in it.
-import ./end_to_end/helpers { on_one_line }
-import ./model/artist
-import ./model/outline
-import ./model/painter
-import ./svg
-import ./untangle { untangle }
+import /src/model/artist
+import /src/model/outline
+import /src/model/painter
+import /src/svg
+import /src/untangle { untangle }
+import ./helpers { on_one_line }
 
 // The reason for each group and use, if the drawing comes out as it went in.
 fn reasons_if_kept(source: Str, is_deep: Bool) -> List<Text>? {

@@ -1,10 +1,10 @@
 // What `--names` names, and what it leaves.
-import ./end_to_end/helpers { on_one_line }
-import ./model/namer
-import ./model/outline
-import ./model/painter
-import ./untangle { untangle }
-import ./xml/reader
+import /src/model/namer
+import /src/model/outline
+import /src/model/painter
+import /src/untangle { untangle }
+import /src/xml/reader
+import ./helpers { on_one_line }
 
 // The contents of the named drawing, on one line. The root has an id, which gives no name.
 fn with_names(body: Str, is_deep: Bool = false) -> Text {

@@ -1,6 +1,6 @@
-// What `--deep` opens, and what it leaves. src/untangle.tests compares it with the model.
-import ./end_to_end/helpers { drawn, folded, nested, on_one_line, outcome, reasons, tower }
-import ./svg
+// What `--deep` opens, and what it leaves. pictures.tests compares it with the model.
+import /src/svg
+import ./helpers { drawn, folded, nested, on_one_line, outcome, reasons, tower }
 
 fn totals(body: Str) -> Text {
   outcome(body, is_deep: true).report.format().lines().last()
