@@ -92,7 +92,9 @@ test "setting a property leaves every other as it was, on any element" {
   }
 }
 
-test "and whichever others there are, in any order" (choices: List<u8>) {
+test "setting a property leaves the others as they were, whichever they are and in any order" (
+  choices: List<u8>,
+) {
   inline = choices.map(choice => declarations[Int(choice) % declarations.size])
   check_setting("g", "stroke", inline)
 }
@@ -146,4 +148,6 @@ test "however many rules there are, an element gets all that they say, in short"
   check_rules(seed)
 }
 
-test "so it does from a thousand sheets that are always tried" { check_rules(each(0..1000)) }
+test "from a thousand fixed sheets, an element gets all that the rules say, in short" {
+  check_rules(each(0..1000))
+}

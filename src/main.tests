@@ -13,7 +13,8 @@ fn refusal(exit_code: u8, message: Str) -> CommandResult {
   CommandResult { exit_code, stderr: "untangle: {message}\n" }
 }
 
-test "it reads a file or standard input, and writes a file or standard output" with scenarios {
+test "the command reads a file or standard input, and writes a file or standard output"
+    with scenarios {
   with_tool(() => {
     expect run_command("in.svg") == CommandResult { stdout: untangled, stderr: reasons }
     expect run_command("", input: tangled) == CommandResult { stdout: untangled, stderr: reasons }

@@ -75,7 +75,7 @@ test "a hidden or a referenced group stays intact inside an opened one" {
   expect totals(body) == "groups: 6 -> 5, uses: 0 -> 0"
 }
 
-test "whatever else was intact still is, and is reported as it was" {
+test "--deep changes neither the output nor the report of what's intact for more than an effect" {
   faded = "<g opacity=\".5\">{nested}</g>"
   body = each(
     "<g opacity='.5' display='none'>{faded}</g>",
@@ -121,7 +121,7 @@ test "a masked group is opened if nothing in it tilts" {
 
 const tilted = `<g transform="rotate(45 20 20)"><circle cx="20" cy="20" r="10"/></g>`
 
-test "it stays intact if something does, and the report says what" {
+test "a masked group stays intact if something in it tilts, and the report says what" {
   expect drawn(masked(tilted), is_deep: true) == masked(tilted)
   expect reasons(masked("\n{tilted}"), is_deep: true) == [
     "it has a mask, and its bounding box could change, since <g> on line 2 has a transform that tilts",
@@ -165,7 +165,7 @@ test "an effect that's wholly in user space doesn't mind a tilt" {
   expect not is_held(attribute, tilted + "<switch/>", in_user_space + definition)
 }
 
-test "any other counts as sized by the box" {
+test "an effect that isn't wholly in user space counts as sized by the bounding box" {
   (attribute, definition) = each(
     (`clip-path="url(#a)"`, `<clipPath id="a" clipPathUnits="objectBoundingBox"/>`),
     (`clip-path="url(#a)"`, `<clipPath id="a" clip-path="inset(1%)"/>`),
@@ -227,7 +227,7 @@ test "a transform tilts unless horizontal lines stay horizontal and vertical one
   expect is_held(blurred, "<g><{tag} transform=\"{transform}\"/></g>") == does_tilt
 }
 
-test "the group's own tilt doesn't count, nor one around it, but that of a group inside does" {
+test "a group's bounding box is put at risk by a tilt inside it, but not on it or around it" {
   turned = "<g {blurred} transform=\"rotate(9)\">{nested}</g>"
   expect drawn(turned, is_deep: true) == "<g {blurred} transform=\"rotate(9)\">{folded}</g>"
   expect drawn("<g transform='rotate(90)'><g {blurred}>{nested}</g></g>", is_deep: true)
@@ -242,7 +242,7 @@ test "each group that's sized by its box is judged by its own contents" {
   ) == "<g opacity=\".5\"><g {blurred}>{folded}</g><g {blurred}>{tilted}</g></g>"
 }
 
-test "a tilt or anything unsupported counts wherever it is, even at the end of several uses" {
+test "a tilt or anything unsupported puts a bounding box at risk, even through several uses" {
   hazard = each(
     tilted,
     "<g display=\"none\">{tilted}</g>",
@@ -265,7 +265,7 @@ test "a tilt or anything unsupported counts wherever it is, even at the end of s
   expect is_held(blurred, "<use href=\"#{each("a", "b", "c", "d")}\"/>", others + chain)
 }
 
-test "what's understood is no hazard, even if it has to stay" {
+test "what's understood is no hazard to a bounding box, even if it has to stay" {
   contents = each(
     `<linearGradient gradientTransform="rotate(9)"><stop/></linearGradient>`,
     `<filter><feOffset/></filter>`,
@@ -293,7 +293,7 @@ test "a use with an effect becomes a group around a copy of its target" {
 // Has `#a` stand for the target, ahead of the uses.
 fn with_target(target: Str, uses: Str) -> Text { "<defs><g id=\"a\">{target}</g></defs>{uses}" }
 
-test "the group has the use's other attributes in order, and its title" {
+test "an opened use's group has the use's other attributes in order, and its title" {
   reference =
     `<use id="u" width="9" transform="scale(2)" xlink:href="#a" y="3" class="k" height="9" `
       + `xlink:title="t" opacity=".5" href="#a" data-n="1"><title>Eye</title></use>`
@@ -302,7 +302,7 @@ test "the group has the use's other attributes in order, and its title" {
       + "<title>Eye</title>{folded}</g>"
 }
 
-test "a declaration of XLink goes with the link" {
+test "an opened use's declaration of XLink goes with its link" {
   reference =
     `<use xmlns:l="http://www.w3.org/1999/xlink" l:href="#a" l:type="simple" opacity=".5"/>`
   expect drawn(with_target(nested, reference), is_deep: true) == "<g opacity=\".5\">{folded}</g>"
@@ -326,7 +326,7 @@ test "a use stays if its group would be intact for its bounding box" {
     == "it has a filter, and its bounding box could change, since {cause}"
 }
 
-test "its target's own tilt counts, and its own doesn't" {
+test "a use's bounding box is put at risk by its target's tilt, and not by its own" {
   body = "<use href=\"#a\" {blurred}/><defs><path id=\"a\" transform=\"rotate(9)\"/></defs>"
   expect drawn(body, is_deep: true) == body
   expect drawn(
@@ -335,7 +335,7 @@ test "its target's own tilt counts, and its own doesn't" {
   ) == "<g {blurred} transform=\"rotate(9)\">{folded}</g>"
 }
 
-test "every other reason for keeping a use still applies" {
+test "a use with an effect stays for each reason that would keep one without" {
   (attribute, rest, reason) = each(
     (` display="none"`, `<path id="a"/>`, "it has opacity and display: none"),
     (` vector-effect="non-scaling-stroke"`, `<path id="a"/>`, "it has opacity and a vector effect"),

@@ -109,7 +109,9 @@ test "however they're nested, no unused definition is lost and each use is resol
   check_unused_definitions(seed)
 }
 
-test "nor in a thousand nests that are always tried" { check_unused_definitions(each(0..1000)) }
+test "in a thousand fixed nests, no unused definition is lost and each use is resolved" {
+  check_unused_definitions(each(0..1000))
+}
 
 test "a definition stays if it animates another shape" {
   definition =

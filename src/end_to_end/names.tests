@@ -74,7 +74,7 @@ test "a copy is named from its use and the groups around that" {
       + `<rect x="40" y="2" width="2" height="5"/>`
 }
 
-test "the search stops at a kept group" {
+test "the search for a name stops at a kept group" {
   body = `<g id="Badge">`
     + `<circle r="1"/>`
     + `<g id="Word"><title>Acme</title><circle r="2"/><g id="Dot"><circle r="3"/></g></g>`
@@ -236,4 +236,6 @@ test "any drawing gains just the model's ids, and has the same picture and repor
   check_against_model(seed)
 }
 
-test "so do a thousand that are always tried" { check_against_model(each(0..1000)) }
+test "a thousand fixed drawings gain just the model's ids, and keep their picture and report" {
+  check_against_model(each(0..1000))
+}

@@ -43,7 +43,7 @@ test "any drawing paints the same, keeps its ids and explains its groups" (steps
   check_against_model(steps)
 }
 
-test "so does each mix of a group, a shape in it and a reference to either" {
+test "each mix of a group, a shape in it and a reference to either paints the same" {
   for outer in Trait.all {
     for inner in Trait.all {
       for reused in Trait.all {
@@ -73,7 +73,9 @@ test "a drawing with every kind of shape, style and definition paints the same" 
   check_painting(artist.drawing(seed))
 }
 
-test "so do a thousand that are always tried" { check_painting(artist.drawing(each(0..1000))) }
+test "a thousand fixed drawings, with every kind of shape and style, paint the same" {
+  check_painting(artist.drawing(each(0..1000)))
+}
 
 // Many pairs of these cancel, and so do some threes.
 const stretches: List<Text> = [

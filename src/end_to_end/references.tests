@@ -29,11 +29,11 @@ test "each form of reference keeps its target, exactly once" {
   check_reference(links.to_plain_id[each(0..links.to_plain_id.size)], "n1")
 }
 
-test "so does one that has to quote or escape the id" {
+test "a reference that has to quote or escape its id keeps its target, exactly once" {
   check_reference(links.to_odd_id[each(0..links.to_odd_id.size)], "n1.(é")
 }
 
-test "a reference in a form that isn't known keeps its target too" {
+test "a reference in a form that isn't known keeps its target" {
   (reference, id) = each(
     (`<path data-target="#n1"/>`, "n1"),
     (`<metadata><about xmlns="notes" resource="#n0;#n1"/></metadata>`, "n1"),
@@ -86,9 +86,11 @@ test "any id is kept exactly once, whether or not its link has a file's name" (p
   check_through_files(pieces.map(piece => piece.text).join(""))
 }
 
-test "so is each that's always tried" { check_through_files(each(links.IdPiece.all).text) }
+test "each awkward id is kept exactly once, whether or not its link has a file's name" {
+  check_through_files(each(links.IdPiece.all).text)
+}
 
-test "so is the target of each form of reference that has a #" {
+test "each form of reference keeps its target when a file's name comes before the #" {
   file = links.file_names[each(0..links.file_names.size)]
   for reference in links.to_plain_id { check_reference(reference.replace("#", "{file}#"), "n1") }
   for reference in links.to_odd_id { check_reference(reference.replace("#", "{file}#"), "n1.(é") }

@@ -89,7 +89,7 @@ test "however a repeated id is referenced, it's refused if a stylesheet may depe
   }
 }
 
-test "with no such stylesheet, the first element keeps it and the drawing looks the same" {
+test "with only class rules, the first element keeps a repeated id, and the picture is the same" {
   head = plain_heads[each(0..plain_heads.size)]
   for reference in links.to_plain_id + links.unknown_forms {
     check_accepted(head + reference, "n1", 3, left: 1)

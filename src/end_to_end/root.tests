@@ -24,7 +24,7 @@ test "a filter on the root keeps a turned disc as it is" {
   ]
 }
 
-test "so does a mask, and it keeps the groups that don't tilt too" {
+test "a mask on the root keeps a turned disc as it is, and the groups that don't tilt" {
   source = `<svg viewBox="0 0 160 160" mask="url(#m)">`
     + `<mask id="m" maskContentUnits="objectBoundingBox"><rect width="0.5" height="0.4" fill="white"/></mask>`
     + `<g fill="red"><circle cx="80" cy="80" r="40" transform="rotate(45 80 80)"/></g></svg>`
@@ -73,7 +73,9 @@ test "a root with an effect paints the same, and is held just where a group woul
   check_effect_on_root(seed)
 }
 
-test "so are five hundred that are always tried" { check_effect_on_root(each(0..500)) }
+test "five hundred fixed roots with effects paint the same, and are held where a group would be" {
+  check_effect_on_root(each(0..500))
+}
 
 const far_away =
   "the drawing is far from the origin, so viewers could round its shapes out of place"
@@ -154,7 +156,7 @@ fn is_held_far(attributes: Str, contents: Str) -> Bool {
   reasons is not none
 }
 
-test "the limit is on either coordinate, of either sign, against the shorter side" {
+test "a drawing is far by either coordinate, of either sign, against its shorter side" {
   (view, is_far) = each(
     ("4000.001 0 4 8", true),
     ("0 4000.001 4 8", true),
@@ -190,12 +192,12 @@ test "a far drawing is kept for a transform or a use anywhere, and for nothing e
   expect is_held_far(far_view, contents) == is_held
 }
 
-test "the root's own transform counts, and only the root's viewBox does" {
+test "a far drawing is kept for its root's transform, and only the root's viewBox makes it far" {
   expect is_held_far(far_view + ` transform="scale(2)"`, "")
   expect not is_held_far(`id="a"`, "<svg {far_view}><path transform=\"scale(2)\"/></svg>")
 }
 
-test "a far drawing that was already kept whole has the same reason" {
+test "a far drawing with a script is reported for the script" {
   expect reasons_if_kept("<svg {far_view}><script/><use/></svg>", is_deep: false)
     == ["the drawing has a script, which may depend on its structure"]
 }

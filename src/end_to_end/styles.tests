@@ -117,7 +117,7 @@ test "a gradient keeps the font that its ems refer to" {
     == `<linearGradient x2="1em" font-size="9"/>`
 }
 
-test "so does a shape that a gradient paints, though another drops it" {
+test "a shape keeps its font if a gradient paints it, and drops it otherwise" {
   body = `<g font-size="9"><line/></g>`
   expect untangle("<svg stroke='url(#a)'>{body}</svg>").drawing.contains(`<line font-size="9"/>`)
   expect drawn(body) == "<line/>"

@@ -11,7 +11,7 @@ test "an intact group, text and a gradient's shape take a transform as an attrib
       + `<line stroke="url(#a)" font-size="9" transform="scale(2 2)"/>`
 }
 
-test "so does a shape with anything else that's measured in its old coordinates" {
+test "a shape with anything measured in its old coordinates takes a transform as an attribute" {
   attribute = each(
     `clip-path="url(#a)"`,
     `filter="blur(1em)"`,

@@ -41,7 +41,7 @@ test "a reference that can't be resolved stays, and is reported" {
   expect drawn(body) == body and reasons(body)[0] == reason
 }
 
-test "so does one that names the root, or whose position depends on the viewer" {
+test "a use stays if it names the root, or its position depends on the viewer" {
   expect untangle(`<svg id="a"><use href="#a"/></svg>`).report.kept[0].reason
     == :unresolved(:circular)
   body = `<path id="a"/><use href="#a" x="10%"/>`
@@ -49,7 +49,7 @@ test "so does one that names the root, or whose position depends on the viewer" 
   expect reasons(body) == ["it has an unsupported feature (a position that isn't in user units)"]
 }
 
-test "so does one that would change how its copy or its title is read" {
+test "a use stays if resolving it would change how its copy or its title is read" {
   reference = each(
     `<use href="#a" xml:space="preserve"/>`,
     `<use xmlns:l="http://www.w3.org/1999/xlink" l:href="#a"><title l:role="r"/></use>`,
@@ -107,13 +107,13 @@ test "a reference whose size hides its target stays" {
   expect drawn(body) == body and reasons(body) == ["its width or height may hide its target"]
 }
 
-test "so does one whose size is what a symbol's percentages refer to" {
+test "a use stays if its size is what a symbol's percentages refer to" {
   body = `<symbol id="a" overflow="visible"><rect width="50%"/></symbol><use href="#a" width="9"/>`
   expect drawn(body) == body
   expect reasons(body) == ["its target is a symbol that may clip or resize its contents"]
 }
 
-test "any other size changes nothing" {
+test "a use is resolved if its size neither hides nor resizes its target" {
   size = each(`width="100%" height="100%"`, `width="auto"`)
   expect drawn("<symbol id='a' overflow='visible'><path/></symbol><use href='#a' {size}/>")
     == "<path/>"

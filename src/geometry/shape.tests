@@ -21,7 +21,7 @@ test "a shape stays the same kind of shape where it can" {
   expect moved(`<polygon points="0,0 1,0 1,1"/>`, "scale(2)") == `<polygon points="0 0 2 0 2 2"/>`
 }
 
-test "otherwise it becomes a path" {
+test "a shape becomes a path where it can't stay the same kind of shape" {
   expect moved(`<rect width="2" height="1"/>`, "skewX(45)") == `<path d="M0 0 L2 0 L3 1 L1 1 Z"/>`
   arc = "A10 5 53.1301023542 0 1"
   expect moved(`<ellipse rx="2" ry="1"/>`, "matrix(3 4 -4 3 0 0)")
@@ -65,7 +65,7 @@ test "a rewritten shape runs where its transform put it" (figure: Figure, sixtee
   if a * d != b * c { check_outline(figure, [a, b, c, d, e, f]) }
 }
 
-test "so does each one that's turned, mirrored, stretched or skewed in each way" {
+test "each shape runs where it should when it's turned, mirrored, stretched or skewed" {
   entries = [-2.0, -1.0, 0.0, 1.0, 2.0]
   for figure in Figure.all {
     for at in 0..625 {

@@ -46,7 +46,7 @@ test "a DOCTYPE can't bring in files, elements or attributes" {
     == "only entities are supported in a DOCTYPE"
 }
 
-test "nor can it spell an element with a character's code" {
+test "a DOCTYPE can't spell an element with a character's code" {
   expect error_in(`<!DOCTYPE a [<!ENTITY x "&#60;b/>">]><a>&x;</a>`)
     == "only plain-text entities are supported"
 }
@@ -80,7 +80,7 @@ test "entities can't multiply one another without end" {
   expect error_in("{source}]><a/>") == "entities make the file over 100 times as long"
 }
 
-test "nor can one long entity be used without end" {
+test "one long entity can't be used without end" {
   source = "<!DOCTYPE a [<!ENTITY e '{"x".repeat(5000)}'>]><a>{"&e;".repeat(2000)}</a>"
   expect error_in(source) == "entities make the file over 100 times as long"
 }
