@@ -34,16 +34,14 @@ test "a reference that has to quote or escape its id keeps its target, exactly o
 }
 
 test "a reference in a form that isn't known keeps its target" {
-  (reference, id) = each(
-    (`<path data-target="#n1"/>`, "n1"),
-    (`<metadata><about xmlns="notes" resource="#n0;#n1"/></metadata>`, "n1"),
-    (`<path style="fill:u\72l(#n1)"/>`, "n1"),
-    (`<style>.b{fill:src("#n1")}</style>`, "n1"),
-    (`<use href="this-file.svg#n1"/>`, "n1"),
-    (`<use href="#n%31"/>`, "n%31"),
-  )
+  reference = links.unknown_forms[each(0..links.unknown_forms.size)]
+  for target in links.targets("n1") { expect drawn(reference + target).count(`id="n1"`) == 1 }
+}
 
-  for target in links.targets(id) { expect drawn(reference + target).count("id=\"{id}\"") == 1 }
+test "a link keeps an id that's spelled just like its %-escape" {
+  for target in links.targets("n%31") {
+    expect drawn(`<use href="#n%31"/>` + target).count(`id="n%31"`) == 1
+  }
 }
 
 test "a color isn't taken for a reference" {

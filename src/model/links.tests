@@ -47,6 +47,7 @@ pub const to_plain_id: List<Text> = [
 pub const unknown_forms: List<Text> = [
   `<path data-target="#n1"/>`,
   `<metadata><about xmlns="notes" resource="#n0;#n1"/></metadata>`,
+  `<path style="fill:u\72l(#n1)"/>`,
   `<style>.b{fill:src("#n1")}</style>`,
   `<use href="this-file.svg#n1"/>`,
 ]
