@@ -1,8 +1,8 @@
 // A clip, a mask or a filter may be sized by its group's bounding box. A viewer works that out from
 // the boxes of the group's children, so it can shrink when a tilt is folded into one of them.
 import ./features
-import ./ids
 import ./reason { Hazard, mention }
+import ./references
 import ./reuse { Library }
 import ./style/css { Stylesheet }
 import ./style/properties
@@ -93,7 +93,7 @@ fn Boxes.definitions_of(self, element: Element) -> List<Text>? {
 
 // The id that a link leads to, if that's a definition with this tag.
 fn Boxes.id_of(self, link: Str, tag: Str) -> Text? {
-  id = try ids.fragment(link)
+  id = try references.fragment(link)
   target = try @library.elements.get(id)
   if svg.kind_of(target) is :definition and dom.local_name(target.name) == tag { id } else { none }
 }

@@ -1,3 +1,5 @@
+import ./svg
+
 fn drawing(body: Str) -> Element { svg.parse("<svg>{body}</svg>").root }
 
 test "every kind of reference is found" {
@@ -17,6 +19,9 @@ test "every kind of reference is found" {
 
 expect referenced(drawing(`<use href="other.svg#a" fill="#abc"/>`)).is_empty()
 
+// A no-break space is a file's name too, since a link is only trimmed of ASCII spaces.
+expect referenced(drawing(`<use href="&#160;#a"/>`)).is_empty()
+
 test "the first element keeps an id that's repeated and referenced" {
   var root = drawing(`<g id="a"><path id="a"/></g><g id="b"/><g id="b"/><use href="#a"/>`)
   expect not are_sound(root, Set())
@@ -32,6 +37,21 @@ test "a reference may lead nowhere only if it always did" {
 
 test "a mention may lead nowhere only if it always did" {
   original: Set<Text> = Set.of(["a"])
-  expect not keeps_mentioned(drawing(`<path data-next="#a"/>`), original)
-  expect keeps_mentioned(drawing(`<path id="a" data-next="#a #b"/>`), original)
+  expect not keeps_needed(drawing(`<path data-next="#a"/>`), original)
+  expect keeps_needed(drawing(`<path id="a" data-next="#a #b"/>`), original)
+}
+
+test "each question about ids has its own answer" {
+  root = drawing(
+    `<path id="defined" fill="url(#local)" data-next="#blind"/><a href=" logo.svg#in%20file"/>`
+      + `<style>#picked:hover{}</style>`
+  )
+
+  possible = Set.of(["local", "in file", "in%20file", "blind", "picked:hover"].map(id => "{id}"))
+  expect referenced(root).keys() == ["local"]
+  expect possibly_referenced(root) == possible
+  expect needed(root, Set.of(["defined", "blind"])).keys() == ["blind"]
+  expect taken(root).difference(possible).keys() == ["defined"] and taken(root).has_all(possible)
+  expect must_be_unique(root).difference(possible).keys() == ["picked"]
+  expect must_be_unique(root).has_all(possible)
 }

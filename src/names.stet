@@ -24,13 +24,11 @@ pub fn add(edit root: Element, origins: [Origin]) {
   claim every id: Text {
     is_in_use = ids.defined(old root).has(id)
       or ids.referenced(old root).has(id)
-      or ids.mentioned(old root).has(id)
+      or ids.possibly_referenced(old root).has(id)
     holders(id, root.children) <= holders(id, (old root).children) + if is_in_use { 0 } else { 1 }
   }
 
-  // A reference that leads nowhere would lead to a shape that took its id, and change the picture.
-  taken = Set.of(ids.defined(root).keys()).union(ids.referenced(root)).union(ids.mentioned(root))
-  var namer = Namer { taken }
+  var namer = Namer { taken: ids.taken(root) }
   namer.name_all(edit root.children, origins)
 }
 

@@ -3,6 +3,7 @@ import ./features
 import ./geometry/numbers
 import ./ids
 import ./reason { Reason, Unresolved }
+import ./references
 import ./style/css { Stylesheet }
 import ./svg
 import ./xml/dom { Attribute, Element, Node }
@@ -51,7 +52,8 @@ fn Library.index(edit self, element: Element, is_scoped: Bool) {
     if is_scoped { @scoped.add(id) }
   }
 
-  if svg.kind_of(element) is :animation and ids.fragment(svg.link(element) else "") is some(id) {
+  if svg.kind_of(element) is :animation
+      and references.fragment(svg.link(element) else "") is some(id) {
     @animated.add(id)
   }
 
@@ -223,7 +225,7 @@ fn is_only_needed_once(element: Element) -> Bool {
 
 // The id that a <use> names, or none for any other element.
 pub fn target_id(element: Element) -> Text? {
-  if svg.kind_of(element) is :use { ids.fragment(try svg.link(element)) } else { none }
+  if svg.kind_of(element) is :use { references.fragment(try svg.link(element)) } else { none }
 }
 
 pub type Resolution = resolved(Element) | kept(Reason)

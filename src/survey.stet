@@ -2,8 +2,8 @@
 import ./boxes { Boxes }
 import ./features
 import ./geometry/numbers
-import ./ids
 import ./reason { Reason }
+import ./references
 import ./reuse { Library }
 import ./style/css { Stylesheet }
 import ./svg
@@ -127,7 +127,7 @@ fn is_scripted(element: Element) -> Bool {
 // An animation of the root could give a stroke to shapes that were taken to have none.
 fn animates(element: Element, root: Element) -> Bool {
   svg.kind_of(element) is :animation
-    and ids.fragment(svg.link(element) else "") is some(id)
+    and references.fragment(svg.link(element) else "") is some(id)
     and root.get("id") == id
 }
 

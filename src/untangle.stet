@@ -32,7 +32,7 @@ pub fn untangle(input: [u8], is_deep: Bool = false, adds_names: Bool = false) ->
   }
 
   if not ids.are_sound(document.root, dangling_ids)
-      or not ids.keeps_mentioned(document.root, original_ids) {
+      or not ids.keeps_needed(document.root, original_ids) {
     panic("a referenced id was lost or repeated")
   }
 
@@ -143,8 +143,8 @@ fn simplify(
     dissolved = tree.reconsider_all(tree.dissolve_all(items, style), style)
     origins = names.origins_of(dissolved)
     attempt.children = emitter.emit_all(dissolved, style)
-    remaining = ids.referenced(attempt).union(ids.mentioned(attempt).intersection(original_ids))
-    if pinned.has_all(remaining) { return (attempt.children, emitter.kept, origins) }
-    pinned.add_all(remaining)
+    needed = ids.needed(attempt, original_ids)
+    if pinned.has_all(needed) { return (attempt.children, emitter.kept, origins) }
+    pinned.add_all(needed)
   }
 }
