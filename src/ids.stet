@@ -67,10 +67,9 @@ pub fn repeats(root: Element) -> Map<Text, List<Int>> {
   lines_by_id
 }
 
-// A reference leads to the first element that has the id, so this takes it off the later ones.
-// Returns the ids that were repeated.
-pub fn make_unique(edit root: Element) -> Set<Text> {
-  wanted = repeats(root)
+// A reference leads to the first element that has the id, so this takes each of the `wanted` ids
+// off the later ones. Returns the ids that it took off, in that order.
+pub fn make_unique(edit root: Element, wanted: Set<Text>) -> Set<Text> {
   var seen = Set<Text>(), repeated = Set<Text>()
   root.edit_each(element => {
     id: Text = element.get("id") else return

@@ -25,7 +25,7 @@ expect referenced(drawing(`<use href="&#160;#a"/>`)).is_empty()
 test "the first element keeps an id that's repeated and referenced" {
   var root = drawing(`<g id="a"><path id="a"/></g><g id="b"/><g id="b"/><use href="#a"/>`)
   expect not are_sound(root, Set())
-  expect make_unique(edit root).keys() == ["a"]
+  expect make_unique(edit root, Set.of(repeats(root).keys())).keys() == ["a"]
   expect root == drawing(`<g id="a"><path/></g><g id="b"/><g id="b"/><use href="#a"/>`)
   expect are_sound(root, Set())
 }

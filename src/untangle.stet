@@ -53,8 +53,8 @@ fn make_ids_unique(edit document: Document) -> Set<Text> {
   // No element loses an id that a rule may pick it by.
   claim if survey.may_style_by_id(old document) { identical(document, old document) }
 
-  repeats = ids.repeats(document.root).entry_list()
-  repeat = repeats.first() else return Set()
+  repeats = ids.repeats(document.root)
+  repeat = repeats.entry_list().first() else return Set()
   if survey.may_style_by_id(document) {
     fail svg.InvalidDrawing {
       message: "the id \"{repeat.key}\" is on lines {repeat.value[0]} and {repeat.value[1]}, "
@@ -62,7 +62,7 @@ fn make_ids_unique(edit document: Document) -> Set<Text> {
     }
   }
 
-  ids.make_unique(edit document.root)
+  ids.make_unique(edit document.root, Set.of(repeats.keys()))
 }
 
 fn rewrite(

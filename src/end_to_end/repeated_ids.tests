@@ -16,6 +16,11 @@ test "repeated and missing ids are reported" {
   ]
 }
 
+test "repeated ids are reported in the order in which they're first taken off" {
+  body = `<path id="a"/><path id="b"/><path id="b"/><path id="a"/><path aria-owns="a b"/>`
+  expect outcome(body).report.repeated_ids.keys() == ["b", "a"]
+}
+
 test "an id that only an unknown attribute names is made unique too" {
   (first, rest) = (`<circle id="dot" r="1"/>`, `<rect width="1" height="1" data-next="#dot"/>`)
   body = first + `<circle id="dot" cx="5" r="2"/>` + rest
