@@ -126,14 +126,9 @@ fn is_in_user_space(definition: Element) -> Bool {
 
 // The group's fill or stroke may be a gradient that's laid out on its box.
 fn reads_paint(filter: Element) -> Bool {
-  var is_found = false
-  filter.walk(
-    step => if ["in", "in2"].any(name => step.get(name) is some("FillPaint" | "StrokePaint")) {
-      is_found = true
-    }
+  filter.is_or_holds(
+    step => ["in", "in2"].any(name => step.get(name) is some("FillPaint" | "StrokePaint"))
   )
-
-  is_found
 }
 
 fn Boxes.is_animated(self, element: Element) -> Bool {

@@ -211,14 +211,9 @@ fn is_only_a_holder(stored: Element) -> Bool {
 }
 
 fn Loader.is_spent(self, definition: Element) -> Bool {
-  if not @is_reused(definition) or @has_unused(definition, is_stored: true) { return false }
-
-  var is_spent = true
-  definition.walk(element => {
-    if @is_pinned(element) or svg.acts_from_afar(element) { is_spent = false }
-  })
-
-  is_spent
+  @is_reused(definition)
+    and not @has_unused(definition, is_stored: true)
+    and not definition.is_or_holds(element => @is_pinned(element) or svg.acts_from_afar(element))
 }
 
 fn Loader.is_reused(self, element: Element) -> Bool {

@@ -132,15 +132,15 @@ fn obstacle_in(target: Element, sheet: Stylesheet) -> Unresolved? {
   if svg.kind_of(target) is :symbol and not is_plain_symbol(target, sheet) { return :viewport }
   duplicate = copy_of(target)
   if svg.kind_of(duplicate) is not :group | :shape | :text | :image | :use { return :unsupported }
+  if duplicate.is_or_holds(element => is_unsupported(element, sheet)) { :unsupported } else { none }
+}
 
-  var is_supported = true
-  duplicate.walk(element => match svg.kind_of(element) {
-    :label | :metadata => {}
-    :unknown | :animation => is_supported = false
-    else => if not features.of(element, sheet).unsupported.is_empty() { is_supported = false }
-  })
-
-  if is_supported { none } else { :unsupported }
+fn is_unsupported(element: Element, sheet: Stylesheet) -> Bool {
+  match svg.kind_of(element) {
+    :label | :metadata => false
+    :unknown | :animation => true
+    else => not features.of(element, sheet).unsupported.is_empty()
+  }
 }
 
 // Whether a symbol is drawn just as a group would be. By default, one clips its contents.

@@ -13,18 +13,9 @@ pub type Survey = supported(Stylesheet) | unsupported(Reason)
 
 pub fn survey(document: Document) -> Survey {
   if has_stylesheet_instruction(document) { return having("an external stylesheet") }
-
-  var has_script = false, has_include = false, is_animated = false
-  document.root.walk(element => {
-    if svg.is_editors_note(element) { return }
-    if is_scripted(element) { has_script = true }
-    if element.namespace == svg.xinclude_namespace { has_include = true }
-    if animates(element, document.root) { is_animated = true }
-  })
-
-  if has_script { return having("a script") }
-  if has_include { return having("an included file") }
-  if is_animated {
+  if has_script(document.root) { return having("a script") }
+  if has_include(document.root) { return having("an included file") }
+  if is_animated(document.root) {
     return having("an unsupported feature on its root (animation)")
   }
 
@@ -68,38 +59,33 @@ fn is_far_from_origin(root: Element) -> Bool {
 
 // Whether there's a transform or a <use> anywhere.
 fn moves_anything(root: Element, sheet: Stylesheet) -> Bool {
-  var is_found = false
-  root.walk(element => {
-    if is_found or svg.is_editors_note(element) { return }
-    is_found = svg.kind_of(element) is :use
-      or element.get("transform") is not none
-      or features.css_declarations(element, sheet)?.any(each => each.name == "transform") == true
-  })
+  root.is_or_holds(element => not svg.is_editors_note(element) and moves(element, sheet))
+}
 
-  is_found
+fn moves(element: Element, sheet: Stylesheet) -> Bool {
+  svg.kind_of(element) is :use
+    or element.get("transform") is not none
+    or features.css_declarations(element, sheet)?.any(each => each.name == "transform") == true
 }
 
 // Whether it may have rules that aren't plain class rules, whatever else it has. An included file
 // isn't read, and may hold a stylesheet.
 pub fn may_style_by_id(document: Document) -> Bool {
-  var has_include = false
-  document.root.walk(element => {
-    if element.namespace == svg.xinclude_namespace { has_include = true }
-  })
+  has_include(document.root)
+    or has_stylesheet_instruction(document)
+    or class_rules(document.root) is none
+}
 
-  has_include or has_stylesheet_instruction(document) or class_rules(document.root) is none
+fn has_include(root: Element) -> Bool {
+  root.is_or_holds(element => element.namespace == svg.xinclude_namespace)
 }
 
 // It belongs before the root, but librsvg follows it anywhere.
 fn has_stylesheet_instruction(document: Document) -> Bool {
-  var is_found = (document.before_root + document.after_root).any(piece => names_stylesheet(piece))
-  document.root.walk(element => {
-    if element.children.any(child => child is :markup(piece) and names_stylesheet(piece)) {
-      is_found = true
-    }
-  })
-
-  is_found
+  (document.before_root + document.after_root).any(piece => names_stylesheet(piece))
+    or document.root.is_or_holds(
+      element => element.children.any(child => child is :markup(piece) and names_stylesheet(piece))
+    )
 }
 
 fn names_stylesheet(markup: Str) -> Bool { markup.starts_with("<?xml-stylesheet") }
@@ -119,16 +105,22 @@ fn class_rules(root: Element) -> Stylesheet? {
   if is_understood { sheet } else { none }
 }
 
+fn has_script(root: Element) -> Bool {
+  root.is_or_holds(element => is_scripted(element) and not svg.is_editors_note(element))
+}
+
 fn is_scripted(element: Element) -> Bool {
   dom.local_name(element.name) == "script"
     or element.attributes.any(each => each.name.starts_with("on") and each.namespace.is_empty())
 }
 
 // An animation of the root could give a stroke to shapes that were taken to have none.
-fn animates(element: Element, root: Element) -> Bool {
-  svg.kind_of(element) is :animation
-    and references.fragment(svg.link(element) else "") is some(id)
-    and root.get("id") == id
+fn is_animated(root: Element) -> Bool {
+  id = root.get("id") else return false
+  root.is_or_holds(
+    element => svg.kind_of(element) is :animation
+      and references.fragment(svg.link(element) else "") == id
+  )
 }
 
 fn always_applies(style: Element) -> Bool {

@@ -95,6 +95,16 @@ pub fn Element.walk(self, visit: fn(Element)) {
   }
 }
 
+// Whether this element passes the test, or one inside it does, at any depth.
+pub fn Element.is_or_holds(self, matches: fn(Element) -> Bool) -> Bool {
+  if matches(self) { return true }
+  for child in @children {
+    if child is :element(inner) and inner.is_or_holds(matches) { return true }
+  }
+
+  false
+}
+
 pub fn Element.edit_each(edit self, change: fn(edit Element)) {
   change(edit self)
   for edit child in @children {
