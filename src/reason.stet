@@ -13,10 +13,18 @@ pub type Reason =
   | holds_pinned(Mention)
   | holds_unsupported(Mention, feature: Text)
   | inside(Mention)
-  | whole_drawing(feature: Text)
+  | whole_drawing(Hindrance)
+  | unresolved(Unresolved)
+
+// Why a drawing's whole structure is kept.
+pub type Hindrance =
+  | external_stylesheet
+  | script
+  | included_file
+  | complex_stylesheet
+  | unsupported_root(feature: Text)
   | root_box(List<Effect>, Hazard)
   | far_from_origin
-  | unresolved(Unresolved)
 
 // Why untangling a group's contents could change its bounding box.
 pub type Hazard = tilted(Mention) | unsupported(Mention)
@@ -47,12 +55,26 @@ pub fn Reason.explain(self) -> Text {
     :holds_unsupported(child, feature) =>
       "it holds {child.with_line()}, which is unsupported ({feature})"
     :inside(parent) => "it's inside {parent.with_line()}, which stays intact"
-    :whole_drawing(feature) => "the drawing has {feature}, which may depend on its structure"
+    :whole_drawing(hindrance) => hindrance.explain()
+    :unresolved(obstacle) => obstacle.explanation
+  }
+}
+
+fn Hindrance.explain(self) -> Text {
+  match self {
+    :external_stylesheet => may_depend("an external stylesheet")
+    :script => may_depend("a script")
+    :included_file => may_depend("an included file")
+    :complex_stylesheet => may_depend("a stylesheet with more than plain class rules")
+    :unsupported_root(feature) => may_depend("an unsupported feature on its root ({feature})")
     :root_box(effects, hazard) => "the drawing's root has {box_at_risk(effects, hazard)}"
     :far_from_origin =>
       "the drawing is far from the origin, so viewers could round its shapes out of place"
-    :unresolved(obstacle) => obstacle.explanation
   }
+}
+
+fn may_depend(feature: Str) -> Text {
+  "the drawing has {feature}, which may depend on its structure"
 }
 
 fn nouns(effects: [Effect]) -> Text { effects.map(effect => effect.noun).join(" and ") }

@@ -2,42 +2,38 @@
 import ./boxes { Boxes }
 import ./features
 import ./geometry/numbers
-import ./reason { Reason }
+import ./reason { Hindrance }
 import ./references
 import ./reuse { Library }
 import ./style/css { Stylesheet }
 import ./svg
 import ./xml/dom { Document, Element }
 
-pub type Survey = supported(Stylesheet) | unsupported(Reason)
+pub type Survey = may_change(Stylesheet) | kept_whole(Hindrance)
 
+// Only one hindrance is reported, and it's the first that's found here.
 pub fn survey(document: Document) -> Survey {
-  if has_stylesheet_instruction(document) { return having("an external stylesheet") }
-  if has_script(document.root) { return having("a script") }
-  if has_include(document.root) { return having("an included file") }
-  if is_animated(document.root) {
-    return having("an unsupported feature on its root (animation)")
+  root = document.root
+  if has_stylesheet_instruction(document) { return :kept_whole(:external_stylesheet) }
+  if has_script(root) { return :kept_whole(:script) }
+  if has_include(root) { return :kept_whole(:included_file) }
+  if is_animated(root) { return :kept_whole(:unsupported_root("animation")) }
+
+  sheet = class_rules(root) else return :kept_whole(:complex_stylesheet)
+  if features.of(root, sheet).unsupported.first() is some(feature) {
+    return :kept_whole(:unsupported_root(feature))
   }
 
-  sheet =
-    class_rules(document.root) else return having("a stylesheet with more than plain class rules")
-
-  if features.of(document.root, sheet).unsupported.first() is some(feature) {
-    return having("an unsupported feature on its root ({feature})")
+  if hazard_to_box(root, sheet) is some(hindrance) { return :kept_whole(hindrance) }
+  if is_far_from_origin(root) and moves_anything(root, sheet) {
+    return :kept_whole(:far_from_origin)
   }
 
-  if hazard_to_box(document.root, sheet) is some(reason) { return :unsupported(reason) }
-  if is_far_from_origin(document.root) and moves_anything(document.root, sheet) {
-    return :unsupported(:far_from_origin)
-  }
-
-  :supported(sheet)
+  :may_change(sheet)
 }
 
-fn having(feature: Str) -> Survey { :unsupported(:whole_drawing(feature)) }
-
 // The root's clip, mask and filter are judged as they would be on a group.
-fn hazard_to_box(root: Element, sheet: Stylesheet) -> Reason? {
+fn hazard_to_box(root: Element, sheet: Stylesheet) -> Hindrance? {
   var as_group = Element { ..root, children: [] }
   as_group.rename("g")
   effects = features.of(as_group, sheet).effects.filter(each => each is :clipping | :mask | :filter)

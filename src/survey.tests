@@ -1,7 +1,7 @@
-test "an ordinary root and class rules are supported" {
+test "an ordinary root and class rules leave the drawing free to change" {
   source =
     `<svg viewBox="0 0 9 9" style="background:red"><defs><style>.a{fill:red}</style></defs></svg>`
-  expect survey(svg.parse(source)) is :supported(sheet) and sheet.declarations_for("a").size == 1
+  expect survey(svg.parse(source)) is :may_change(sheet) and sheet.declarations_for("a").size == 1
 }
 
 test "whatever may depend on the structure rules out every change" {
@@ -17,7 +17,7 @@ test "whatever may depend on the structure rules out every change" {
     `<svg id="a"><g><set href="#a" attributeName="stroke" to="red"/></g></svg>`,
   )
 
-  expect survey(svg.parse(source)) is :unsupported(_)
+  expect survey(svg.parse(source)) is :kept_whole(_)
 }
 
 // Each of these rules out every change where a viewer acts on it.
@@ -34,14 +34,14 @@ fn survey_in(namespace: Str, contents: Str) -> Survey {
 
 test "an obstacle counts in any language that a viewer knows" {
   namespace = each(svg.namespace, "http://www.w3.org/1999/xhtml", "")
-  for obstacle in obstacles { expect survey_in(namespace, obstacle) is :unsupported(_) }
+  for obstacle in obstacles { expect survey_in(namespace, obstacle) is :kept_whole(_) }
 }
 
 test "an editor's notes are never an obstacle, whatever they're called" {
-  for obstacle in obstacles { expect survey_in("editor", obstacle) is :supported(_) }
+  for obstacle in obstacles { expect survey_in("editor", obstacle) is :may_change(_) }
   for name in ["onyx", "rel", "style", "script"] {
     source = "<svg xmlns:{name}='editor'><g {name}:{name}='stylesheet'/></svg>"
-    expect survey(svg.parse(source)) is :supported(_)
+    expect survey(svg.parse(source)) is :may_change(_)
   }
 }
 
@@ -56,5 +56,5 @@ test "an external stylesheet is found between any two tags, and other instructio
 
   document = svg.parse(tags[..at].join("") + instruction + tags[at..].join(""))
   expect may_style_by_id(document) == is_stylesheet
-  expect (survey(document) is :unsupported(_)) == is_stylesheet
+  expect (survey(document) is :kept_whole(_)) == is_stylesheet
 }

@@ -78,24 +78,24 @@ fn rewrite(
 
   claim if succeeds {
     match survey.survey(old document) {
-      :supported(sheet) => {
+      :may_change(sheet) => {
         library = Library((old document).root, sheet)
         known: Boxes? = if is_deep { Boxes(library, sheet) } else { none }
         shows_the_same((old document).root, sheet, library, known, document.root.children)
       }
-      :unsupported(_) => identical(document, old document)
+      :kept_whole(_) => identical(document, old document)
     }
   }
 
   match survey.survey(document) {
-    :supported(sheet) => {
+    :may_change(sheet) => {
       library = Library(document.root, sheet)
       known: Boxes? = if is_deep { Boxes(library, sheet) } else { none }
       (children, entries, origins) = simplify(document.root, sheet, library, known, original_ids)
       document.root.children = children
       (entries, origins)
     }
-    :unsupported(reason) => (report.kept_inside(document.root, reason), [])
+    :kept_whole(hindrance) => (report.kept_inside(document.root, :whole_drawing(hindrance)), [])
   }
 }
 

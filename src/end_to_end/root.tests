@@ -1,4 +1,4 @@
-// What a drawing's root rules out for all that's in it.
+// What keeps a whole drawing as it is: above all, its root's effects and where its view is.
 import /src/model/artist
 import /src/model/outline
 import /src/model/painter
@@ -200,4 +200,45 @@ test "a far drawing is kept for its root's transform, and only the root's viewBo
 test "a far drawing with a script is reported for the script" {
   expect reasons_if_kept("<svg {far_view}><script/><use/></svg>", is_deep: false)
     == ["the drawing has a script, which may depend on its structure"]
+}
+
+test "of all that keeps a drawing whole, the report gives the first" {
+  depends = "which may depend on its structure"
+  ranked: List<(Str, Str, Text)> = [
+    ("", `<?xml-stylesheet href="a.css"?>`, "the drawing has an external stylesheet, {depends}"),
+    ("", "<script/>", "the drawing has a script, {depends}"),
+    (
+      "",
+      `<include xmlns="http://www.w3.org/2001/XInclude"/>`,
+      "the drawing has an included file, {depends}",
+    ),
+    (
+      ` id="a"`,
+      `<set href="#a"/>`,
+      "the drawing has an unsupported feature on its root (animation), {depends}",
+    ),
+    (
+      "",
+      `<style>g{fill:red}</style>`,
+      "the drawing has a stylesheet with more than plain class rules, {depends}",
+    ),
+    (
+      ` stroke-width="1em"`,
+      "",
+      "the drawing has an unsupported feature on its root (stroke-width: 1em), {depends}",
+    ),
+    (
+      ` filter="blur(1px)"`,
+      "",
+      "the drawing's root has a filter, and its bounding box could change, "
+        + "since <g> on line 1 has a transform that tilts",
+    ),
+    (` viewBox="5000 0 4 4"`, "", far_away),
+  ]
+
+  rest = ranked[each(0..ranked.size)..]
+  attributes = rest.map(each => each.0).join("")
+  contents = rest.map(each => each.1).join("")
+  source = "<svg{attributes}><g transform=\"rotate(9)\"/>{contents}</svg>"
+  expect reasons_if_kept(source, is_deep: each(false, true)) == [rest[0].2]
 }
