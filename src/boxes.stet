@@ -142,7 +142,7 @@ fn Boxes.search(self, element: Element, edit targets: List<Text>) -> Hazard? {
   if kind is :label | :metadata { return none }
 
   found = features.of(element, @sheet)
-  if kind is :unknown | :animation
+  if kind is :unknown | :svg | :animation
       or not found.unsupported.is_empty()
       or @is_animated(element)
       or (kind is :use

@@ -20,29 +20,11 @@ pub fn of(element: Element, sheet: Stylesheet) -> Features {
   // Opacity, clipping, an id or a coordinate is never passed down.
   claim look.is_inheritable(result.look.style)
 
-  var features = Features {}, declarations = List<Declaration>()
-  for attribute in element.attributes {
-    match role_of(attribute, element) {
-      :property =>
-        declarations.push(Declaration { name: attribute.name, value: attribute.value.trim() })
-      :other => {}
-      :own => features.own.push(attribute.name)
-      :unsupported => features.unsupported.push(attribute.name)
-    }
-  }
-
-  match matrix.parse(element.get("transform") else "") {
-    some(transform) => features.look.transform = transform
-    none => features.unsupported.push("a malformed or extreme transform")
-  }
-
-  match css_declarations(element, sheet) {
-    some(from_css) => declarations.append(from_css)
-    none => features.unsupported.push("CSS that's malformed or !important")
-  }
+  var features = Features {}
+  var declarations = features.read_attributes(element, sheet)
 
   // The root and the definitions stay where they are, so only what they pass down matters.
-  if svg.kind_of(element) is :unknown | :symbol | :defs | :gradient | :definition {
+  if svg.kind_of(element) is :svg | :symbol | :defs | :gradient | :definition {
     declarations.retain(each => properties.sets_inherited(each.name))
   }
 
@@ -52,6 +34,40 @@ pub fn of(element: Element, sheet: Stylesheet) -> Features {
   }
 
   features
+}
+
+// Any element's effects, even the root's, which `of` leaves out.
+pub fn effects_of(element: Element, sheet: Stylesheet) -> List<Effect> {
+  var features = Features {}
+  declarations = features.read_attributes(element, sheet)
+  features.add_properties(declarations)
+  features.effects
+}
+
+// Returns all the properties that the element declares, weakest first, and records the rest.
+fn Features.read_attributes(edit self, element: Element, sheet: Stylesheet) -> List<Declaration> {
+  var declarations = List<Declaration>()
+  for attribute in element.attributes {
+    match role_of(attribute, element) {
+      :property =>
+        declarations.push(Declaration { name: attribute.name, value: attribute.value.trim() })
+      :other => {}
+      :own => @own.push(attribute.name)
+      :unsupported => @unsupported.push(attribute.name)
+    }
+  }
+
+  match matrix.parse(element.get("transform") else "") {
+    some(transform) => @look.transform = transform
+    none => @unsupported.push("a malformed or extreme transform")
+  }
+
+  match css_declarations(element, sheet) {
+    some(from_css) => declarations.append(from_css)
+    none => @unsupported.push("CSS that's malformed or !important")
+  }
+
+  declarations
 }
 
 // The declarations that override the element's attributes, weakest first.

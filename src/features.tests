@@ -27,6 +27,12 @@ test "names and editors' notes are no obstacle" {
   expect features(`<g aria-label="a"><title/></g>`).own == ["aria-label", "<title>"]
 }
 
+test "the root's effects are found only when they're asked for" {
+  root = svg.parse(`<svg width="9" fill="red" opacity=".5" style="mask:url(#a)"/>`).root
+  expect of(root, sheet()) == features(`<g fill="red"/>`)
+  expect effects_of(root, sheet()) == [:opacity, :mask]
+}
+
 test "anything unknown is unsupported" {
   expect features(`<g systemLanguage="en"/>`).unsupported == ["systemLanguage: en"]
   expect features(`<g style="transform:scale(2)"/>`).unsupported == ["transform: scale(2)"]

@@ -114,7 +114,7 @@ fn Loader.load(self, take element: Element, room: Size) -> Item {
   if room == 0 { fail TooDeep {} }
   kind = svg.kind_of(element)
   if kind is :label | :metadata | :animation { return :leaf(Look {}, :inert(:element(element))) }
-  if kind is :unknown | :text_part {
+  if kind is :unknown | :svg | :text_part {
     return :leaf(Look {}, :unsupported(element, "that kind of element"))
   }
 

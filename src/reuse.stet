@@ -138,7 +138,7 @@ fn obstacle_in(target: Element, sheet: Stylesheet) -> Unresolved? {
 fn is_unsupported(element: Element, sheet: Stylesheet) -> Bool {
   match svg.kind_of(element) {
     :label | :metadata => false
-    :unknown | :animation => true
+    :unknown | :svg | :animation => true
     else => not features.of(element, sheet).unsupported.is_empty()
   }
 }

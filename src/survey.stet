@@ -34,9 +34,7 @@ pub fn survey(document: Document) -> Survey {
 
 // The root's clip, mask and filter are judged as they would be on a group.
 fn hazard_to_box(root: Element, sheet: Stylesheet) -> Hindrance? {
-  var as_group = Element { ..root, children: [] }
-  as_group.rename("g")
-  effects = features.of(as_group, sheet).effects.filter(each => each is :clipping | :mask | :filter)
+  effects = features.effects_of(root, sheet).filter(each => each is :clipping | :mask | :filter)
   if effects.is_empty() { return none }
 
   library = Library(root, sheet)

@@ -14,6 +14,7 @@ const math_namespace = "http://www.w3.org/1998/Math/MathML"
 pub data InvalidDrawing { message: Text }
 
 pub type Kind =
+  | svg  // This is the root. One that's nested is unsupported.
   | group
   | shape
   | text
@@ -34,6 +35,7 @@ pub fn kind_of(element: Element) -> Kind {
   if element.namespace.is_empty() { return :unknown }
   if element.namespace != namespace { return :metadata }
   match dom.local_name(element.name) {
+    "svg" => :svg
     "g" => :group
     "path" | "rect" | "circle" | "ellipse" | "line" | "polyline" | "polygon" => :shape
     "text" => :text

@@ -247,6 +247,7 @@ test "a tilt or anything unsupported puts a bounding box at risk, even through s
     tilted,
     "<g display=\"none\">{tilted}</g>",
     "<switch/>",
+    "<svg/>",
     "<tspan/>",
     `<path stroke-width="1em"/>`,
     `<path transform="rotate(9deg)"/>`,

@@ -45,6 +45,12 @@ test "a title or an unknown element keeps its group, whose other contents are un
   ]
 }
 
+test "a nested <svg> is unsupported, and keeps its group" {
+  body = "<g fill=\"red\"><svg>{nested}</svg></g>"
+  expect drawn(body) == body
+  expect reasons(body)[0] == "it holds <svg> on line 1, which is unsupported (that kind of element)"
+}
+
 test "a script leaves the whole drawing as it is" {
   expect drawn("<script/>{nested}") == "<script/>{nested}"
   expect reasons("<script/>{nested}")

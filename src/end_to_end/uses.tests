@@ -35,6 +35,7 @@ test "a reference that can't be resolved stays, and is reported" {
     (`<path id="a"/><set href="#a"/>`, "its target has an unsupported feature"),
     (`<g xmlns:p="p"><path id="a" p:q=""/></g>`, "its target has an unsupported feature"),
     (`<svg id="a"/>`, "its target has an unsupported feature"),
+    (`<g id="a"><svg/></g>`, "its target has an unsupported feature"),
   )
 
   body = `<use href="#a"/>` + rest
