@@ -11,12 +11,15 @@ import ./svg
 import ./tree { Group, Item }
 import ./xml/dom { Element, Node }
 
+// `--deep` opens groups that have effects, so it has to know which bounding boxes matter.
+pub type Mode = shallow | deep(Boxes)
+
 // `pinned` has the ids that the output will refer to.
 pub data Loader {
   sheet: read Stylesheet,
   library: read Library,
   pinned: read Set<Text>,
-  boxes: read Boxes?,         // This is none unless groups with effects are to be opened.
+  mode: read Mode,
   is_searched: Bool = false,  // A group around here has been found to hold no hazard to its box.
 }
 
@@ -103,7 +106,7 @@ fn Loader.load(self, take element: Element, room: Size) -> Item {
   claim if succeeds and svg.kind_of(old element) is :group {
     found = features.of(old element, @sheet)
     if not found.unsupported.is_empty()
-        or (@boxes is none and not found.effects.is_empty())
+        or (@mode is :shallow and not found.effects.is_empty())
         or found.effects.has(:hidden)
         or found.effects.has(:vector_effect) {
       result is :leaf(_, :whole(kept, _) | :pinned(kept) | :unsupported(kept, _))
@@ -133,7 +136,7 @@ fn Loader.load(self, take element: Element, room: Size) -> Item {
     return match @library.resolve(element, has_effects: not effects.is_empty()) {
       :resolved(group) => {
         // What stays intact in the copy isn't loaded, so it wouldn't be counted otherwise.
-        if @boxes is not none and group.depth() > room - 1 { fail TooDeep {} }
+        if @mode is :deep(_) and group.depth() > room - 1 { fail TooDeep {} }
         inner.load(group, room - 1)
       }
       :kept(reason) => :leaf(own, :whole(element, reason))
@@ -163,15 +166,15 @@ type Opening = opened(is_searched: Bool) | intact(Reason)
 fn Loader.open(self, element: Element, effects: [Effect]) -> Opening {
   // Only `--deep` opens what has an effect, and never what's hidden or has a vector effect.
   claim if result is :opened(_) and not effects.is_empty() {
-    @boxes is not none and not effects.has(:hidden) and not effects.has(:vector_effect)
+    @mode is :deep(_) and not effects.has(:hidden) and not effects.has(:vector_effect)
   }
 
   if effects.is_empty() { return :opened(@is_searched) }
-  known = @boxes else return :intact(:effects(effects))
+  :deep(boxes) = @mode else return :intact(:effects(effects))
   if effects.any(effect => not effect.may_open) { return :intact(:effects(effects)) }
 
-  if @is_searched or not known.is_sized_by_box(element) { return :opened(@is_searched) }
-  if known.hazard_in(element) is some(hazard) { return :intact(:bounding_box(effects, hazard)) }
+  if @is_searched or not boxes.is_sized_by_box(element) { return :opened(@is_searched) }
+  if boxes.hazard_in(element) is some(hazard) { return :intact(:bounding_box(effects, hazard)) }
   :opened(true)
 }
 

@@ -38,8 +38,8 @@ fn hazard_to_box(root: Element, sheet: Stylesheet) -> Hindrance? {
   if effects.is_empty() { return none }
 
   library = Library(root, sheet)
-  known = Boxes(library, sheet)
-  if known.is_sized_by_box(root) { :root_box(effects, try known.hazard_in(root)) } else { none }
+  boxes = Boxes(library, sheet)
+  if boxes.is_sized_by_box(root) { :root_box(effects, try boxes.hazard_in(root)) } else { none }
 }
 
 // Viewers read coordinates as 32-bit floats, which grow coarse this many sides from the origin.

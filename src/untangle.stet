@@ -3,7 +3,7 @@ import ./boxes { Boxes }
 import ./emit { Emitter }
 import ./features
 import ./ids
-import ./load { Loader }
+import ./load { Loader, Mode }
 import ./names { Origin }
 import ./parts
 import ./report { Census, Kept, Report }
@@ -80,8 +80,8 @@ fn rewrite(
     match survey.survey(old document) {
       :may_change(sheet) => {
         library = Library((old document).root, sheet)
-        known: Boxes? = if is_deep { Boxes(library, sheet) } else { none }
-        shows_the_same((old document).root, sheet, library, known, document.root.children)
+        mode: Mode = if is_deep { :deep(Boxes(library, sheet)) } else { :shallow }
+        shows_the_same((old document).root, sheet, library, mode, document.root.children)
       }
       :kept_whole(_) => identical(document, old document)
     }
@@ -90,8 +90,8 @@ fn rewrite(
   match survey.survey(document) {
     :may_change(sheet) => {
       library = Library(document.root, sheet)
-      known: Boxes? = if is_deep { Boxes(library, sheet) } else { none }
-      (children, entries, origins) = simplify(document.root, sheet, library, known, original_ids)
+      mode: Mode = if is_deep { :deep(Boxes(library, sheet)) } else { :shallow }
+      (children, entries, origins) = simplify(document.root, sheet, library, mode, original_ids)
       document.root.children = children
       (entries, origins)
     }
@@ -106,15 +106,13 @@ spec fn shows_the_same(
   root: Element,
   sheet: Stylesheet,
   library: Library,
-  known: Boxes?,
+  mode: Mode,
   nodes: [Node],
 ) -> Bool {
   is_stroked = parts.strokes(features.of(root, sheet).look.style, false)
   any pinned: Set<Text> {
     parts.are_shown(
-      Loader { sheet, library, pinned, boxes: known }.parts_in(
-        root.children, is_stroked, dom.max_nesting,
-      ),
+      Loader { sheet, library, pinned, mode }.parts_in(root.children, is_stroked, dom.max_nesting),
       nodes,
     )
   }
@@ -126,10 +124,10 @@ fn simplify(
   root: Element,
   sheet: Stylesheet,
   library: Library,
-  known: Boxes?,
+  mode: Mode,
   original_ids: Set<Text>,
 ) -> (List<Node>, List<Kept>, List<Origin>) {
-  claim if succeeds { shows_the_same(root, sheet, library, known, result.0) }
+  claim if succeeds { shows_the_same(root, sheet, library, mode, result.0) }
 
   style = features.of(root, sheet).look.style
   var pinned = ids.referenced(root)
@@ -137,8 +135,7 @@ fn simplify(
   var attempt = Element { ..root, children: [] }
   loop {
     pinned = library.with_dependencies(pinned)
-    items =
-      Loader { sheet, library, pinned, boxes: known }.load_all(copy root.children, dom.max_nesting)
+    items = Loader { sheet, library, pinned, mode }.load_all(copy root.children, dom.max_nesting)
     var emitter = Emitter { sheet }
     dissolved = tree.reconsider_all(tree.dissolve_all(items, style), style)
     origins = names.origins_of(dissolved)
