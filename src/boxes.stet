@@ -12,7 +12,7 @@ import ./xml/dom { Element }
 pub type Boxes {
   library: read Library,
   sheet: read Stylesheet,
-  boxed: Map<Text, Bool> = Map(),      // The definitions that aren't wholly in user space.
+  sized_by_box: Set<Text> = Set(),     // The definitions that aren't wholly in user space.
   hazards: Map<Text, Hazard> = Map(),  // The targets of uses that have or lead to a hazard.
 }
 
@@ -20,7 +20,7 @@ pub fn Boxes.new(library: Library, sheet: Stylesheet) -> Boxes {
   from library, sheet
 
   var boxes = Boxes { library, sheet }
-  boxes.find_boxed()
+  boxes.find_sized_by_box()
   boxes.find_hazards()
   boxes
 }
@@ -28,7 +28,7 @@ pub fn Boxes.new(library: Library, sheet: Stylesheet) -> Boxes {
 // Whether it has a clip, a mask or a filter that isn't defined in this file wholly in user space.
 pub fn Boxes.is_sized_by_box(self, element: Element) -> Bool {
   definitions = @definitions_of(element) else return true
-  definitions.any(id => @boxed.has(id))
+  definitions.any(id => @sized_by_box.has(id))
 }
 
 // Something in a group, or in the targets of its uses, that's tilted or unsupported.
@@ -38,41 +38,44 @@ pub fn Boxes.hazard_in(self, group: Element) -> Hazard? {
   @hazards.get(try targets.first_where(id => @hazards.has(id)))
 }
 
-fn Boxes.find_boxed(edit self) {
-  var users = Map<Text, List<Text>>()
+fn Boxes.find_sized_by_box(edit self) {
+  var sources = List<Text>(), users = Map<Text, List<Text>>()
   for id, element in @library.elements {
     if svg.kind_of(element) is not :definition { continue }
     match @relied_on(element) {
       some(others) => for other in others { users.get_or_insert(other, []).push(id) }
-      none => @boxed[id] = true
+      none => sources.push(id)
     }
   }
 
-  spread(edit @boxed, users)
+  @sized_by_box = Set.of(spread(sources, users).keys())
 }
 
 fn Boxes.find_hazards(edit self) {
-  var users = Map<Text, List<Text>>()
+  var found = Map<Text, Hazard>(), users = Map<Text, List<Text>>()
   for id, element in @library.elements {
     if not @library.is_reused(id) { continue }
     var targets = List<Text>()
-    if @search(element, edit targets) is some(hazard) { @hazards[id] = hazard }
+    if @search(element, edit targets) is some(hazard) { found[id] = hazard }
     for target in targets { users.get_or_insert(target, []).push(id) }
   }
 
-  spread(edit @hazards, users)
+  for id, source in spread(found.keys(), users) { @hazards[id] = found[source] }
 }
 
-// Gives what was found in each element to those that use it, and so on, even round a circle.
-fn spread<T: Copy>(edit found: Map<Text, T>, users: Map<Text, List<Text>>) {
-  var waiting = found.keys()
+// The sources, the elements that use them, and so on, even round a circle. Each comes with a source
+// that it leads to.
+fn spread(sources: [Text], users: Map<Text, List<Text>>) -> Map<Text, Text> {
+  var source_of = Map.of(sources, id => (id, id)), waiting = copy sources
   while waiting.pop() is some(id) {
     for user in users.get(id) else continue {
-      if found.has(user) { continue }
-      found[user] = copy found[id]
+      if source_of.has(user) { continue }
+      source_of[user] = copy source_of[id]
       waiting.push(user)
     }
   }
+
+  source_of
 }
 
 // The ids of an element's clip, mask and filters, or none if one isn't defined in this file.
