@@ -9,36 +9,34 @@ import ./style/properties
 import ./svg
 import ./xml/dom { Element }
 
+// This borrows nothing, so that it can be handed on beside the library and the sheet that it was
+// made from. Its methods have to be given those same ones.
 pub type Boxes {
-  library: read Library,
-  sheet: read Stylesheet,
-  sized_by_box: Set<Text> = Set(),     // The definitions that aren't wholly in user space.
-  hazards: Map<Text, Hazard> = Map(),  // The targets of uses that have or lead to a hazard.
+  sized_by_box: Set<Text>,     // The definitions that aren't wholly in user space.
+  hazards: Map<Text, Hazard>,  // The targets of uses that have or lead to a hazard.
 }
 
 pub fn Boxes.new(library: Library, sheet: Stylesheet) -> Boxes {
-  from library, sheet
-
-  var boxes = Boxes { library, sheet }
-  boxes.find_sized_by_box()
-  boxes.find_hazards()
-  boxes
+  finder = Finder { library, sheet }
+  Boxes { sized_by_box: finder.find_sized_by_box(), hazards: finder.find_hazards() }
 }
 
 // Whether it has a clip, a mask or a filter that isn't defined in this file wholly in user space.
-pub fn Boxes.is_sized_by_box(self, element: Element) -> Bool {
-  definitions = @definitions_of(element) else return true
+pub fn Boxes.is_sized_by_box(self, element: Element, library: Library, sheet: Stylesheet) -> Bool {
+  definitions = Finder { library, sheet }.definitions_of(element) else return true
   definitions.any(id => @sized_by_box.has(id))
 }
 
 // Something in a group, or in the targets of its uses, that's tilted or unsupported.
-pub fn Boxes.hazard_in(self, group: Element) -> Hazard? {
+pub fn Boxes.hazard_in(self, group: Element, library: Library, sheet: Stylesheet) -> Hazard? {
   var targets = List<Text>()
-  if @search_inside(group, edit targets) is some(hazard) { return hazard }
+  if Finder { library, sheet }.search_inside(group, edit targets) is some(hazard) { return hazard }
   @hazards.get(try targets.first_where(id => @hazards.has(id)))
 }
 
-fn Boxes.find_sized_by_box(edit self) {
+data Finder { library: read Library, sheet: read Stylesheet }
+
+fn Finder.find_sized_by_box(self) -> Set<Text> {
   var sources = List<Text>(), users = Map<Text, List<Text>>()
   for id, element in @library.elements {
     if svg.kind_of(element) is not :definition { continue }
@@ -48,10 +46,10 @@ fn Boxes.find_sized_by_box(edit self) {
     }
   }
 
-  @sized_by_box = Set.of(spread(sources, users).keys())
+  Set.of(spread(sources, users).keys())
 }
 
-fn Boxes.find_hazards(edit self) {
+fn Finder.find_hazards(self) -> Map<Text, Hazard> {
   var found = Map<Text, Hazard>(), users = Map<Text, List<Text>>()
   for id, element in @library.elements {
     if not @library.is_reused(id) { continue }
@@ -60,7 +58,7 @@ fn Boxes.find_hazards(edit self) {
     for target in targets { users.get_or_insert(target, []).push(id) }
   }
 
-  for id, source in spread(found.keys(), users) { @hazards[id] = found[source] }
+  Map.of_pairs(spread(found.keys(), users).map((id, source) => (id, found[source])))
 }
 
 // The sources, the elements that use them, and so on, even round a circle. Each comes with a source
@@ -79,7 +77,7 @@ fn spread(sources: [Text], users: Map<Text, List<Text>>) -> Map<Text, Text> {
 }
 
 // The ids of an element's clip, mask and filters, or none if one isn't defined in this file.
-fn Boxes.definitions_of(self, element: Element) -> List<Text>? {
+fn Finder.definitions_of(self, element: Element) -> List<Text>? {
   declarations = try features.css_declarations(element, @sheet)
   var found = List<Text>()
   for (name, tag) in [("clip-path", "clipPath"), ("mask", "mask"), ("filter", "filter")] {
@@ -95,7 +93,7 @@ fn Boxes.definitions_of(self, element: Element) -> List<Text>? {
 }
 
 // The id that a link leads to, if that's a definition with this tag.
-fn Boxes.id_of(self, link: Str, tag: Str) -> Text? {
+fn Finder.id_of(self, link: Str, tag: Str) -> Text? {
   id = try references.fragment(link)
   target = try @library.elements.get(id)
   if svg.kind_of(target) is :definition and dom.local_name(target.name) == tag { id } else { none }
@@ -103,7 +101,7 @@ fn Boxes.id_of(self, link: Str, tag: Str) -> Text? {
 
 // A definition is wholly in user space if those that this returns are. If it returns none, it
 // isn't.
-fn Boxes.relied_on(self, definition: Element) -> List<Text>? {
+fn Finder.relied_on(self, definition: Element) -> List<Text>? {
   if not is_in_user_space(definition) or @is_animated(definition) { return none }
   var others = try @definitions_of(definition)
   if svg.link(definition) is some(template) {
@@ -134,13 +132,13 @@ fn reads_paint(filter: Element) -> Bool {
   )
 }
 
-fn Boxes.is_animated(self, element: Element) -> Bool {
+fn Finder.is_animated(self, element: Element) -> Bool {
   (element.get("id") is some(id) and @library.animated.has(id))
     or element.children.any(child => child is :element(inner) and svg.kind_of(inner) is :animation)
 }
 
 // Looks at an element and all that's in it, and adds the targets of the uses that it passes.
-fn Boxes.search(self, element: Element, edit targets: List<Text>) -> Hazard? {
+fn Finder.search(self, element: Element, edit targets: List<Text>) -> Hazard? {
   kind = svg.kind_of(element)
   if kind is :label | :metadata { return none }
 
@@ -160,7 +158,7 @@ fn Boxes.search(self, element: Element, edit targets: List<Text>) -> Hazard? {
   @search_inside(element, edit targets)
 }
 
-fn Boxes.search_inside(self, parent: Element, edit targets: List<Text>) -> Hazard? {
+fn Finder.search_inside(self, parent: Element, edit targets: List<Text>) -> Hazard? {
   if reuse.target_id(parent) is some(id) { targets.push(id) }
   for child in parent.children {
     :element(element) = child else continue

@@ -173,8 +173,14 @@ fn Loader.open(self, element: Element, effects: [Effect]) -> Opening {
   :deep(boxes) = @mode else return :intact(:effects(effects))
   if effects.any(effect => not effect.may_open) { return :intact(:effects(effects)) }
 
-  if @is_searched or not boxes.is_sized_by_box(element) { return :opened(@is_searched) }
-  if boxes.hazard_in(element) is some(hazard) { return :intact(:bounding_box(effects, hazard)) }
+  if @is_searched or not boxes.is_sized_by_box(element, @library, @sheet) {
+    return :opened(@is_searched)
+  }
+
+  if boxes.hazard_in(element, @library, @sheet) is some(hazard) {
+    return :intact(:bounding_box(effects, hazard))
+  }
+
   :opened(true)
 }
 

@@ -2,17 +2,24 @@
 import ./boxes { Boxes }
 import ./features
 import ./geometry/numbers
+import ./load { Mode }
 import ./reason { Hindrance }
 import ./references
 import ./reuse { Library }
 import ./style/css { Stylesheet }
+import ./style/properties { Effect }
 import ./svg
 import ./xml/dom { Document, Element }
 
-pub type Survey = may_change(Stylesheet) | kept_whole(Hindrance)
+pub type Survey = may_change(Findings) | kept_whole(Hindrance)
+
+// What untangling has to know about the drawing as a whole.
+pub data Findings { sheet: Stylesheet, library: Library, mode: Mode }
 
 // Only one hindrance is reported, and it's the first that's found here.
-pub fn survey(document: Document) -> Survey {
+pub fn survey(document: Document, is_deep: Bool = false) -> Survey {
+  from document
+
   root = document.root
   if has_stylesheet_instruction(document) { return :kept_whole(:external_stylesheet) }
   if has_script(root) { return :kept_whole(:script) }
@@ -24,22 +31,31 @@ pub fn survey(document: Document) -> Survey {
     return :kept_whole(:unsupported_root(feature))
   }
 
-  if hazard_to_box(root, sheet) is some(hindrance) { return :kept_whole(hindrance) }
-  if is_far_from_origin(root) and moves_anything(root, sheet) {
-    return :kept_whole(:far_from_origin)
-  }
-
-  :may_change(sheet)
-}
-
-// The root's clip, mask and filter are judged as they would be on a group.
-fn hazard_to_box(root: Element, sheet: Stylesheet) -> Hindrance? {
-  effects = features.effects_of(root, sheet).filter(each => each is :clipping | :mask | :filter)
-  if effects.is_empty() { return none }
+  // Building the library refuses references that are nested too deep. So a far drawing, which is
+  // kept whole anyway, goes without one unless its root's box has to be judged first.
+  effects = box_effects(root, sheet)
+  is_too_far = is_far_from_origin(root) and moves_anything(root, sheet)
+  if is_too_far and effects.is_empty() { return :kept_whole(:far_from_origin) }
 
   library = Library(root, sheet)
+  if effects.is_empty() and not is_deep {
+    return :may_change(Findings { sheet, library, mode: :shallow })
+  }
+
   boxes = Boxes(library, sheet)
-  if boxes.is_sized_by_box(root) { :root_box(effects, try boxes.hazard_in(root)) } else { none }
+  if not effects.is_empty()
+      and boxes.is_sized_by_box(root, library, sheet)
+      and boxes.hazard_in(root, library, sheet) is some(hazard) {
+    return :kept_whole(:root_box(effects, hazard))
+  }
+
+  if is_too_far { return :kept_whole(:far_from_origin) }
+  :may_change(Findings { sheet, library, mode: if is_deep { :deep(boxes) } else { :shallow } })
+}
+
+// The root's effects that may be sized by its bounding box.
+fn box_effects(root: Element, sheet: Stylesheet) -> List<Effect> {
+  features.effects_of(root, sheet).filter(each => each is :clipping | :mask | :filter)
 }
 
 // Viewers read coordinates as 32-bit floats, which grow coarse this many sides from the origin.

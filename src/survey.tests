@@ -1,7 +1,8 @@
 test "an ordinary root and class rules leave the drawing free to change" {
   source =
     `<svg viewBox="0 0 9 9" style="background:red"><defs><style>.a{fill:red}</style></defs></svg>`
-  expect survey(svg.parse(source)) is :may_change(sheet) and sheet.declarations_for("a").size == 1
+  expect survey(svg.parse(source)) is :may_change(found)
+    and found.sheet.declarations_for("a").size == 1
 }
 
 test "whatever may depend on the structure rules out every change" {
@@ -28,17 +29,18 @@ const obstacles: List<Text> = [
   `<a onclick="go()"/>`,
 ]
 
-fn survey_in(namespace: Str, contents: Str) -> Survey {
-  survey(svg.parse("<svg><metadata><a xmlns='{namespace}'>{contents}</a></metadata></svg>"))
+fn is_kept_whole(namespace: Str, contents: Str) -> Bool {
+  source = "<svg><metadata><a xmlns='{namespace}'>{contents}</a></metadata></svg>"
+  survey(svg.parse(source)) is :kept_whole(_)
 }
 
 test "an obstacle counts in any language that a viewer knows" {
   namespace = each(svg.namespace, "http://www.w3.org/1999/xhtml", "")
-  for obstacle in obstacles { expect survey_in(namespace, obstacle) is :kept_whole(_) }
+  for obstacle in obstacles { expect is_kept_whole(namespace, obstacle) }
 }
 
 test "an editor's notes are never an obstacle, whatever they're called" {
-  for obstacle in obstacles { expect survey_in("editor", obstacle) is :may_change(_) }
+  for obstacle in obstacles { expect not is_kept_whole("editor", obstacle) }
   for name in ["onyx", "rel", "style", "script"] {
     source = "<svg xmlns:{name}='editor'><g {name}:{name}='stylesheet'/></svg>"
     expect survey(svg.parse(source)) is :may_change(_)

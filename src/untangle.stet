@@ -9,7 +9,7 @@ import ./parts
 import ./report { Census, Kept, Report }
 import ./reuse { Library }
 import ./style/css { Stylesheet }
-import ./survey
+import ./survey { Findings }
 import ./svg
 import ./tree
 import ./xml/dom { Document, Element, Node }
@@ -77,8 +77,8 @@ fn rewrite(
   })
 
   claim if succeeds {
-    match survey.survey(old document) {
-      :may_change(sheet) => {
+    match survey.survey(old document, is_deep) {
+      :may_change(Findings { sheet, .. }) => {
         library = Library((old document).root, sheet)
         mode: Mode = if is_deep { :deep(Boxes(library, sheet)) } else { :shallow }
         shows_the_same((old document).root, sheet, library, mode, document.root.children)
@@ -87,10 +87,8 @@ fn rewrite(
     }
   }
 
-  match survey.survey(document) {
-    :may_change(sheet) => {
-      library = Library(document.root, sheet)
-      mode: Mode = if is_deep { :deep(Boxes(library, sheet)) } else { :shallow }
+  match survey.survey(document, is_deep) {
+    :may_change(Findings { sheet, library, mode }) => {
       (children, entries, origins) = simplify(document.root, sheet, library, mode, original_ids)
       document.root.children = children
       (entries, origins)

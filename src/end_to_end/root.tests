@@ -4,7 +4,7 @@ import /src/model/outline
 import /src/model/painter
 import /src/svg
 import /src/untangle { untangle }
-import ./helpers { on_one_line }
+import ./helpers { on_one_line, tower }
 
 // The reason for each group and use, if the drawing comes out as it went in.
 fn reasons_if_kept(source: Str, is_deep: Bool) -> List<Text>? {
@@ -195,6 +195,17 @@ test "a far drawing is kept for a transform or a use anywhere, and for nothing e
 test "a far drawing is kept for its root's transform, and only the root's viewBox makes it far" {
   expect is_held_far(far_view + ` transform="scale(2)"`, "")
   expect not is_held_far(`id="a"`, "<svg {far_view}><path transform=\"scale(2)\"/></svg>")
+}
+
+test "references that are nested too deep refuse a far drawing only if its root has a box effect" {
+  body = `<use href="#n0"/>` + tower(3000, 1)
+  is_deep = each(false, true)
+  expect untangle("<svg {far_view}>{body}</svg>", is_deep).report.kept[0].reason.explain()
+    == far_away
+  expect untangle(
+    "<svg {far_view} filter='blur(1px)'>{body}</svg>",
+    is_deep,
+  ) fails svg.InvalidDrawing { .. }
 }
 
 test "a far drawing with a script is reported for the script" {
