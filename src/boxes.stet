@@ -12,7 +12,7 @@ import ./xml/dom { Element }
 // This borrows nothing, so that it can be handed on beside the library and the sheet that it was
 // made from. Its methods have to be given those same ones.
 pub type Boxes {
-  sized_by_box: Set<Text>,     // The definitions that aren't wholly in user space.
+  sized_by_box: Set<Text>,     // The resources that aren't wholly in user space.
   hazards: Map<Text, Hazard>,  // The targets of uses that have or lead to a hazard.
 }
 
@@ -23,8 +23,8 @@ pub fn Boxes.new(library: Library, sheet: Stylesheet) -> Boxes {
 
 // Whether it has a clip, a mask or a filter that isn't defined in this file wholly in user space.
 pub fn Boxes.is_sized_by_box(self, element: Element, library: Library, sheet: Stylesheet) -> Bool {
-  definitions = Finder { library, sheet }.definitions_of(element) else return true
-  definitions.any(id => @sized_by_box.has(id))
+  resources = Finder { library, sheet }.resources_of(element) else return true
+  resources.any(id => @sized_by_box.has(id))
 }
 
 // Something in a group, or in the targets of its uses, that's tilted or unsupported.
@@ -39,7 +39,7 @@ data Finder { library: read Library, sheet: read Stylesheet }
 fn Finder.find_sized_by_box(self) -> Set<Text> {
   var sources = List<Text>(), users = Map<Text, List<Text>>()
   for id, element in @library.elements {
-    if svg.kind_of(element) is not :definition { continue }
+    if svg.kind_of(element) is not :resource { continue }
     match @relied_on(element) {
       some(others) => for other in others { users.get_or_insert(other, []).push(id) }
       none => sources.push(id)
@@ -77,7 +77,7 @@ fn spread(sources: [Text], users: Map<Text, List<Text>>) -> Map<Text, Text> {
 }
 
 // The ids of an element's clip, mask and filters, or none if one isn't defined in this file.
-fn Finder.definitions_of(self, element: Element) -> List<Text>? {
+fn Finder.resources_of(self, element: Element) -> List<Text>? {
   declarations = try features.css_declarations(element, @sheet)
   var found = List<Text>()
   for (name, tag) in [("clip-path", "clipPath"), ("mask", "mask"), ("filter", "filter")] {
@@ -92,20 +92,20 @@ fn Finder.definitions_of(self, element: Element) -> List<Text>? {
   found
 }
 
-// The id that a link leads to, if that's a definition with this tag.
+// The id that a link leads to, if that's a resource with this tag.
 fn Finder.id_of(self, link: Str, tag: Str) -> Text? {
   id = try references.fragment(link)
   target = try @library.elements.get(id)
-  if svg.kind_of(target) is :definition and dom.local_name(target.name) == tag { id } else { none }
+  if svg.kind_of(target) is :resource and dom.local_name(target.name) == tag { id } else { none }
 }
 
-// A definition is wholly in user space if those that this returns are. If it returns none, it
+// A resource is wholly in user space if those that this returns are. If it returns none, it
 // isn't.
-fn Finder.relied_on(self, definition: Element) -> List<Text>? {
-  if not is_in_user_space(definition) or @is_animated(definition) { return none }
-  var others = try @definitions_of(definition)
-  if svg.link(definition) is some(template) {
-    others.push(try @id_of(template, dom.local_name(definition.name)))
+fn Finder.relied_on(self, resource: Element) -> List<Text>? {
+  if not is_in_user_space(resource) or @is_animated(resource) { return none }
+  var others = try @resources_of(resource)
+  if svg.link(resource) is some(template) {
+    others.push(try @id_of(template, dom.local_name(resource.name)))
   }
 
   others
@@ -113,14 +113,14 @@ fn Finder.relied_on(self, definition: Element) -> List<Text>? {
 
 const user_space = "userSpaceOnUse"
 
-fn is_in_user_space(definition: Element) -> Bool {
-  match dom.local_name(definition.name) {
-    "clipPath" => (definition.get("clipPathUnits") else user_space) == user_space
-    "mask" => definition.get("maskUnits") == user_space
-      and (definition.get("maskContentUnits") else user_space) == user_space
-    "filter" => definition.get("filterUnits") == user_space
-      and (definition.get("primitiveUnits") else user_space) == user_space
-      and not reads_paint(definition)
+fn is_in_user_space(resource: Element) -> Bool {
+  match dom.local_name(resource.name) {
+    "clipPath" => (resource.get("clipPathUnits") else user_space) == user_space
+    "mask" => resource.get("maskUnits") == user_space
+      and (resource.get("maskContentUnits") else user_space) == user_space
+    "filter" => resource.get("filterUnits") == user_space
+      and (resource.get("primitiveUnits") else user_space) == user_space
+      and not reads_paint(resource)
     else => false
   }
 }

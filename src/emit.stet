@@ -67,7 +67,7 @@ fn Emitter.emit_leaf(edit self, take leaf: Leaf, wanted: Look, inherited: Style)
       @dress(edit element, wanted)
       if reason is some(why) { @note(element, why) }
     }
-    :definition(element) => @dress_definition(edit element, copy wanted.style)
+    :style_only(element) => @dress_style_only(edit element, copy wanted.style)
     :pinned(element) => @note(element, :referenced)
     :unsupported(element, feature) => @note(element, :unsupported(feature))
     :inert(_) => {}
@@ -107,7 +107,7 @@ fn Emitter.dress(self, edit element: Element, wanted: Look) {
   }
 }
 
-fn Emitter.dress_definition(self, edit element: Element, take style: Style) {
+fn Emitter.dress_style_only(self, edit element: Element, take style: Style) {
   proved require look.is_inheritable(style)
 
   if svg.kind_of(element) is :gradient {

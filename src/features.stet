@@ -23,8 +23,8 @@ pub fn of(element: Element, sheet: Stylesheet) -> Features {
   var features = Features {}
   var declarations = features.read_attributes(element, sheet)
 
-  // The root and the definitions stay where they are, so only what they pass down matters.
-  if svg.kind_of(element) is :svg | :symbol | :defs | :gradient | :definition {
+  // These stay where they are, so only what they pass down matters.
+  if svg.kind_of(element) is :svg | :symbol | :defs | :gradient | :resource {
     declarations.retain(each => properties.sets_inherited(each.name))
   }
 

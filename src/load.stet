@@ -123,7 +123,7 @@ fn Loader.load(self, take element: Element, room: Size) -> Item {
 
   Features { look: own, effects, own: attached, unsupported } = features.of(element, @sheet)
   if unsupported.first() is some(feature) { return :leaf(own, :unsupported(element, feature)) }
-  if kind is :defs | :gradient | :definition { return :leaf(own, :definition(element)) }
+  if kind is :defs | :gradient | :resource { return :leaf(own, :style_only(element)) }
   if kind is :symbol or @is_pinned(element) { return :leaf(own, :pinned(element)) }
   if kind is :shape { return :leaf(own, :shape(element)) }
   if kind is :text | :image { return :leaf(own, :whole(element, none)) }
@@ -234,7 +234,7 @@ fn Loader.is_reused(self, element: Element) -> Bool {
 fn Loader.has_unused(self, element: Element, is_stored: Bool) -> Bool {
   kind = svg.kind_of(element)
   is_holder = kind is :defs or (is_stored and is_only_a_holder(element))
-  is_definition = (is_stored and not is_holder) or kind is :symbol | :gradient | :definition
+  is_definition = (is_stored and not is_holder) or kind is :symbol | :gradient | :resource
   (is_definition and not @is_reused(element))
     or element.children.any(child => child is :element(inner) and @has_unused(inner, is_holder))
 }

@@ -219,7 +219,7 @@ spec fn without_id(element: Element) -> List<Attribute> {
 }
 
 fn is_only_needed_once(element: Element) -> Bool {
-  svg.kind_of(element) is :defs | :symbol | :gradient | :definition
+  svg.kind_of(element) is :defs | :symbol | :gradient | :resource
     or dom.local_name(element.name) == "style"
 }
 

@@ -24,9 +24,9 @@ pub type Kind =
   | symbol
   | defs
   | gradient
-  | definition  // It's drawn only where it's referred to, but inherits styles where it stands.
-  | label       // It describes its parent.
-  | metadata    // It's never drawn.
+  | resource  // A clip path, mask, pattern, marker or filter. It inherits styles where it stands.
+  | label     // It describes its parent.
+  | metadata  // It's never drawn.
   | animation
   | unknown
 
@@ -45,7 +45,7 @@ pub fn kind_of(element: Element) -> Kind {
     "symbol" => :symbol
     "defs" => :defs
     "linearGradient" | "radialGradient" => :gradient
-    "clipPath" | "mask" | "pattern" | "marker" | "filter" => :definition
+    "clipPath" | "mask" | "pattern" | "marker" | "filter" => :resource
     "title" | "desc" => :label
     "metadata" | "style" => :metadata
     "animate" | "animateColor" | "animateMotion" | "animateTransform" | "set" | "discard" =>
@@ -106,6 +106,6 @@ pub fn parse(bytes: [u8]) -> Document {
 pub fn write(document: Document) -> Text { writer.write(document, may_indent) }
 
 fn may_indent(element: Element) -> Bool {
-  kind_of(element) is :group | :symbol | :defs | :gradient | :definition
+  kind_of(element) is :group | :symbol | :defs | :gradient | :resource
     or dom.local_name(element.name) == "svg"
 }

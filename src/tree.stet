@@ -14,14 +14,14 @@ pub data Group { shell: Element, kept_because: Reason? = none } where svg.kind_o
 pub type Leaf =
   | shape(Element)  // Its coordinates can be rewritten.
   | whole(Element, reason: Reason?)  // It takes a look as attributes, and its contents stay intact.
-  | definition(Element)  // It inherits styles, but no transform.
+  | style_only(Element)  // It inherits styles, but no transform.
   | pinned(Element)  // It's used from elsewhere too, so it mustn't change.
   | unsupported(Element, feature: Text)  // It mustn't change, or get another parent.
   | inert(Node)  // It draws nothing.
 
 pub fn Leaf.into_node(take self) -> Node {
   match take self {
-    :shape(element) | :whole(element, _) | :definition(element) => :element(element)
+    :shape(element) | :whole(element, _) | :style_only(element) => :element(element)
     :pinned(element) | :unsupported(element, _) => :element(element)
     :inert(node) => node
   }
@@ -58,7 +58,7 @@ pub spec fn all_parts(items: [Item], is_stroked_around: Bool) -> List<Part> {
 
 pub spec fn leaf_parts(leaf: Leaf, has_stroke: Bool) -> List<Part> {
   match leaf {
-    :shape(element) | :whole(element, _) | :definition(element) => as_part(element, has_stroke)
+    :shape(element) | :whole(element, _) | :style_only(element) => as_part(element, has_stroke)
     :pinned(element) | :unsupported(element, _) => as_part(element, has_stroke)
     :inert(node) => [Part { node, is_stroked: false }]
   }
@@ -249,7 +249,7 @@ fn reason_to_keep(outer: Look, children: [Item], style: Style) -> Reason? {
           return :uneven_scale(mention(element))
         }
       }
-      :definition(_) | :inert(_) => {}
+      :style_only(_) | :inert(_) => {}
     }
   }
 
