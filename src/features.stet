@@ -12,7 +12,7 @@ import ./xml/dom { Attribute, Element }
 pub data Features {
   look: Look = Look {},
   effects: List<Effect> = [],
-  own: List<Text> = [],  // What would be lost with the element, and can't be given to its children.
+  immovable: List<Text> = [],  // What can't go to its children, and would be lost with the element.
   unsupported: List<Text> = [],
 }
 
@@ -52,7 +52,7 @@ fn Features.read_attributes(edit self, element: Element, sheet: Stylesheet) -> L
       :property =>
         declarations.push(Declaration { name: attribute.name, value: attribute.value.trim() })
       :other => {}
-      :own => @own.push(attribute.name)
+      :immovable => @immovable.push(attribute.name)
       :unsupported => @unsupported.push(attribute.name)
     }
   }
@@ -84,7 +84,7 @@ fn longhands(declaration: Declaration) -> List<Declaration> {
   })
 }
 
-type AttributeRole = property | own | unsupported | other
+type AttributeRole = property | immovable | unsupported | other
 
 fn role_of(attribute: Attribute, element: Element) -> AttributeRole {
   name = attribute.name
@@ -94,11 +94,11 @@ fn role_of(attribute: Attribute, element: Element) -> AttributeRole {
 
   // An editor's own notes don't change the picture, but Inkscape redraws a path effect.
   if not attribute.namespace.is_empty() {
-    return if name.ends_with(":path-effect") { :own } else { :other }
+    return if name.ends_with(":path-effect") { :immovable } else { :other }
   }
 
   if name is "id" | "class" | "style" | "transform" or name.starts_with("data-") { return :other }
-  if name is "role" | "tabindex" | "pathLength" or name.starts_with("aria-") { return :own }
+  if name is "role" | "tabindex" | "pathLength" or name.starts_with("aria-") { return :immovable }
   if geometry_attributes(element).words().has(name) { :other } else { :property }
 }
 
@@ -126,11 +126,11 @@ fn Features.add_properties(edit self, declarations: [Declaration]) {
       :inherited => if value != "inherit" { @look.style[name] = value }
       :inherited_with_fallback => {
         @look.style[name] = value
-        @own.push(name)
+        @immovable.push(name)
       }
       :effect(effect) => @effects.push_unique(effect)
       :neutral => {}
-      :own => @own.push(name)
+      :immovable => @immovable.push(name)
       :unsupported => @unsupported.push("{name}: {value}")
     }
   }
@@ -141,7 +141,7 @@ fn Features.add_child(edit self, child: Element, parent: svg.Kind, sheet: Styles
   claim identical(@look, old @look)
 
   match svg.kind_of(child) {
-    :label => @own.push("<{child.name}>")
+    :label => @immovable.push("<{child.name}>")
     // One with a link animates the element that it names, and not its parent.
     :animation => if not child.attributes.any(svg.is_link) { @unsupported.push("animation") }
     :metadata => {}

@@ -24,7 +24,7 @@ test "a style attribute beats a class, which beats an attribute" {
 
 test "names and editors' notes are no obstacle" {
   expect features(`<g id="a" class="b" data-name="c" xlink:title="d"/>`) == Features {}
-  expect features(`<g aria-label="a"><title/></g>`).own == ["aria-label", "<title>"]
+  expect features(`<g aria-label="a"><title/></g>`).immovable == ["aria-label", "<title>"]
 }
 
 test "the root's effects are found only when they're asked for" {

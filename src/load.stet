@@ -121,7 +121,7 @@ fn Loader.load(self, take element: Element, room: Size) -> Item {
     return :leaf(Look {}, :unsupported(element, "that kind of element"))
   }
 
-  Features { look: own, effects, own: attached, unsupported } = features.of(element, @sheet)
+  Features { look: own, effects, immovable, unsupported } = features.of(element, @sheet)
   if unsupported.first() is some(feature) { return :leaf(own, :unsupported(element, feature)) }
   if kind is :defs | :gradient | :resource { return :leaf(own, :style_only(element)) }
   if kind is :symbol or @is_pinned(element) { return :leaf(own, :pinned(element)) }
@@ -145,7 +145,7 @@ fn Loader.load(self, take element: Element, room: Size) -> Item {
 
   children = inner.load_all(replace(edit element.children, []), room - 1)
   kept_because: Reason? = if effects.is_empty() {
-    attached.first().map(name => Reason.own(name))
+    immovable.first().map(name => Reason.immovable(name))
   } else {
     Reason.effects(effects)
   }

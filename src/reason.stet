@@ -7,7 +7,7 @@ pub type Reason =
   | bounding_box(List<Effect>, Hazard)
   | unsupported(feature: Text)
   | referenced
-  | own(feature: Text)
+  | immovable(feature: Text)
   | uneven_scale(shape: Mention)
   | extreme_scale
   | holds_pinned(Mention)
@@ -46,7 +46,7 @@ pub fn Reason.explain(self) -> Text {
     :bounding_box(effects, hazard) => "it has {box_at_risk(effects, hazard)}"
     :unsupported(feature) => "it has an unsupported feature ({feature})"
     :referenced => "its id is still referenced"
-    :own(feature) => "its {feature} can't be moved to its contents"
+    :immovable(feature) => "its {feature} can't be moved to its contents"
     :uneven_scale(shape) =>
       "its uneven scaling can't be folded into the stroked {shape.with_line()}"
     :extreme_scale => "its transform is too large or small to combine with those inside it"

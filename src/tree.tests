@@ -49,7 +49,7 @@ test "a dissolved group hands down its name, and the innermost wins" {
 }
 
 test "no name gets into a kept group" {
-  kept = Group { shell: element("g"), kept_because: :own("<title>") }
+  kept = Group { shell: element("g"), kept_because: :immovable("<title>") }
   expect dissolve(group(named("a"), [:group(named("b"), kept, [path()])]), Map())
     == [:group(named("b"), kept, [path()])]
 }

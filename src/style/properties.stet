@@ -19,8 +19,8 @@ pub type Meaning =
   | inherited                // It can be pushed from a group to its children.
   | inherited_with_fallback  // Only some viewers know it, so it has to stay beside the other value.
   | effect(Effect)
-  | neutral  // It does nothing to a group or a shape.
-  | own      // It has to stay on its element, but doesn't get in the way of anything else.
+  | neutral    // It does nothing to a group or a shape.
+  | immovable  // It has to stay on its element, but doesn't get in the way of anything else.
   | unsupported
 
 // `overridden` is the value that the element would have without this one.
@@ -54,7 +54,7 @@ pub fn meaning(name: Str, value: Str, overridden: Str = "") -> Meaning {
     ("mix-blend-mode" | "isolation" | "enable-background", _) => :effect(:blending)
     ("display", "none") => :effect(:hidden)
     ("display", "inline" | "block") | ("overflow", _) => :neutral
-    else => if is_own(name) { :own } else { :unsupported }
+    else => if is_immovable(name) { :immovable } else { :unsupported }
   }
 }
 
@@ -90,7 +90,7 @@ fn is_valid_inherited(name: Str, value: Str) -> Bool? {
   }
 }
 
-fn is_own(name: Str) -> Bool {
+fn is_immovable(name: Str) -> Bool {
   families = ["font-", "text-", "shape-", "solid-", "stop-", "flood-", "-inkscape-"]
   families.any(prefix => name.starts_with(prefix))
     or name is "line-height" | "writing-mode" | "direction" | "white-space" | "inline-size"
