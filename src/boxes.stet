@@ -133,7 +133,7 @@ fn reads_paint(filter: Element) -> Bool {
 }
 
 fn Finder.is_animated(self, element: Element) -> Bool {
-  (element.get("id") is some(id) and @library.animated.has(id))
+  element.has_id_in(@library.animated)
     or element.children.any(child => child is :element(inner) and svg.kind_of(inner) is :animation)
 }
 

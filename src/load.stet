@@ -1,5 +1,6 @@
 // Sorts a drawing's elements into groups and leaves.
 import ./boxes { Boxes }
+import ./definitions { Pruner }
 import ./features { Features }
 import ./parts { Part, as_opened, as_part, strokes }
 import ./reason { Reason }
@@ -46,7 +47,7 @@ spec fn Loader.parts_of(self, element: Element, is_stroked_around: Bool, room: I
   has_stroke = strokes(found.look.style, is_stroked_around)
   if kind is not :shape
       and found.unsupported.is_empty()
-      and not @is_pinned(element)
+      and not element.has_id_in(@pinned)
       and @open(element, found.effects) is :opened(is_searched) {
     inner = Loader { ..self, is_searched }
     has_effects = not found.effects.is_empty()
@@ -74,6 +75,7 @@ pub fn Loader.load_all(self, take nodes: List<Node>, room: Size) -> List<Item> {
 
   claim if succeeds { tree.are_inheritable(result) }
 
+  pruner = Pruner { library: @library, pinned: @pinned }
   var items = List<Item>()
   for at, node in take nodes {
     invariant every around: Bool {
@@ -81,7 +83,7 @@ pub fn Loader.load_all(self, take nodes: List<Node>, room: Size) -> List<Item> {
     }
 
     match take node {
-      :element(element) => if @without_spent(element) is some(needed) {
+      :element(element) => if pruner.prune(element) is some(needed) {
         items.push(@load(needed, room))
       }
       :text(text) if text.is_blank() => {}
@@ -124,7 +126,7 @@ fn Loader.load(self, take element: Element, room: Size) -> Item {
   Features { look: own, effects, immovable, unsupported } = features.of(element, @sheet)
   if unsupported.first() is some(feature) { return :leaf(own, :unsupported(element, feature)) }
   if kind is :defs | :gradient | :resource { return :leaf(own, :style_only(element)) }
-  if kind is :symbol or @is_pinned(element) { return :leaf(own, :pinned(element)) }
+  if kind is :symbol or element.has_id_in(@pinned) { return :leaf(own, :pinned(element)) }
   if kind is :shape { return :leaf(own, :shape(element)) }
   if kind is :text | :image { return :leaf(own, :whole(element, none)) }
   inner = match @open(element, effects) {
@@ -182,59 +184,4 @@ fn Loader.open(self, element: Element, effects: [Effect]) -> Opening {
   }
 
   :opened(true)
-}
-
-fn Loader.is_pinned(self, element: Element) -> Bool {
-  element.get("id") is some(id) and @pinned.has(id)
-}
-
-// Leaves out the definitions whose every use has been resolved. Those that were never used stay,
-// since another file may refer to them.
-fn Loader.without_spent(self, take element: Element) -> Element? {
-  if svg.kind_of(element) is :defs | :symbol { @pruned(element) } else { element }
-}
-
-fn Loader.pruned(self, take definition: Element) -> Element? {
-  claim if result is some(rest) { svg.kind_of(rest) == svg.kind_of(old definition) }
-
-  if @is_spent(definition) { return none }
-  if not is_only_a_holder(definition) or @is_pinned(definition) { return definition }
-
-  var needed = List<Node>()
-  children = replace(edit definition.children, [])
-  for child in take children {
-    match take child {
-      :element(inner) => if @pruned(inner) is some(rest) { needed.push(:element(rest)) }
-      :text(text) if text.is_blank() => {}
-      other => needed.push(other)
-    }
-  }
-
-  if needed.is_empty() { none } else { Element { ..definition, children: needed } }
-}
-
-// A group with an id is a definition in its own right, and has to stay whole.
-fn is_only_a_holder(stored: Element) -> Bool {
-  kind = svg.kind_of(stored)
-  kind is :defs or (kind is :group and stored.attributes.is_empty())
-}
-
-fn Loader.is_spent(self, definition: Element) -> Bool {
-  @is_reused(definition)
-    and not @has_unused(definition, is_stored: true)
-    and not definition.is_or_holds(element => @is_pinned(element) or svg.acts_from_afar(element))
-}
-
-fn Loader.is_reused(self, element: Element) -> Bool {
-  element.get("id") is some(id) and @library.is_reused(id)
-}
-
-// Whether it is or holds a definition that no <use> names. It's stored if it's in a <defs>, with
-// nothing but holders between.
-fn Loader.has_unused(self, element: Element, is_stored: Bool) -> Bool {
-  kind = svg.kind_of(element)
-  is_holder = kind is :defs or (is_stored and is_only_a_holder(element))
-  is_definition = (is_stored and not is_holder) or kind is :symbol | :gradient | :resource
-  (is_definition and not @is_reused(element))
-    or element.children.any(child => child is :element(inner) and @has_unused(inner, is_holder))
 }

@@ -39,6 +39,8 @@ pub fn Element.get(self, name: Str) -> Str? {
   none
 }
 
+pub fn Element.has_id_in(self, ids: Set<Text>) -> Bool { @get("id") is some(id) and ids.has(id) }
+
 pub fn Element.set(edit self, name: Str, value: Str) {
   if @attributes.find_where(attribute => attribute.name == name) is some(at) {
     @attributes[at].value = value
