@@ -33,9 +33,9 @@ pub fn meaning(name: Str, value: Str, overridden: Str = "") -> Meaning {
 
   // A renderer passes over an invalid value and inherits the parent's, and a relative one would be
   // applied twice. So only values that are known to be valid and absolute are supported.
-  if is_valid_inherited(name, value) is some(is_valid) {
+  if syntax_of_inherited(name) is some(syntax) {
     // It may have to go in a child's style attribute.
-    is_movable = is_valid and css.can_hold(value)
+    is_movable = syntax.allows(value) and css.can_hold(value)
     return if is_movable or value == "inherit" { :inherited } else { :unsupported }
   }
 
@@ -58,35 +58,71 @@ pub fn meaning(name: Str, value: Str, overridden: Str = "") -> Meaning {
   }
 }
 
+// The values that a property may have.
+type Syntax =
+  | keyword(choices: Str)
+  | paint
+  | color
+  | number
+  | size
+  | length
+  | dashes
+  | miter_limit
+  | marker
+  | paint_order
+  | font_family
+  | font_size
+  | font_weight
+  | spacing
+
 // Returns none if the property isn't one that's pushed to children.
-fn is_valid_inherited(name: Str, value: Str) -> Bool? {
+fn syntax_of_inherited(name: Str) -> Syntax? {
   match name {
-    "fill" | "stroke" => is_paint(value)
-    "color" => is_color(value)
-    "fill-opacity" | "stroke-opacity" => numbers.parse(value) is not none
-    "fill-rule" | "clip-rule" => value is "nonzero" | "evenodd"
-    "stroke-width" => is_size(value)
-    "stroke-dashoffset" => absolute_length(value) is not none
-    "stroke-dasharray" => value == "none"
-      or value.split(',').all(part => not part.is_blank() and part.words().all(is_size))
-    "stroke-miterlimit" => numbers.parse(value) is some(limit) and limit >= 1.0
-    "stroke-linecap" => value is "butt" | "round" | "square"
-    "stroke-linejoin" => value is "miter" | "round" | "bevel"
-    "marker-start" | "marker-mid" | "marker-end" => value == "none" or after_url(value) == ""
-    "paint-order" => value == "normal" or is_paint_order(value.words().list())
-    "visibility" => value is "visible" | "hidden" | "collapse"
-    "shape-rendering" => value is "auto" | "optimizeSpeed" | "crispEdges" | "geometricPrecision"
-    "text-rendering" =>
-      value is "auto" | "optimizeSpeed" | "optimizeLegibility" | "geometricPrecision"
-    "image-rendering" | "color-rendering" => value is "auto" | "optimizeSpeed" | "optimizeQuality"
-    "color-interpolation" | "color-interpolation-filters" => value is "auto" | "sRGB" | "linearRGB"
-    "font-family" => value.split(',').all(family => is_font_family(family.trim()))
-    "font-size" => value is "small" | "medium" | "large" or is_size(value)
-    "font-style" => value is "normal" | "italic" | "oblique"
-    "font-weight" => value is "normal" | "bold" or value.to_int() is some(1..=1000)
-    "letter-spacing" | "word-spacing" => value == "normal" or absolute_length(value) is not none
-    "text-anchor" => value is "start" | "middle" | "end"
+    "fill" | "stroke" => :paint
+    "color" => :color
+    "fill-opacity" | "stroke-opacity" => :number
+    "fill-rule" | "clip-rule" => :keyword("nonzero evenodd")
+    "stroke-width" => :size
+    "stroke-dashoffset" => :length
+    "stroke-dasharray" => :dashes
+    "stroke-miterlimit" => :miter_limit
+    "stroke-linecap" => :keyword("butt round square")
+    "stroke-linejoin" => :keyword("miter round bevel")
+    "marker-start" | "marker-mid" | "marker-end" => :marker
+    "paint-order" => :paint_order
+    "visibility" => :keyword("visible hidden collapse")
+    "shape-rendering" => :keyword("auto optimizeSpeed crispEdges geometricPrecision")
+    "text-rendering" => :keyword("auto optimizeSpeed optimizeLegibility geometricPrecision")
+    "image-rendering" | "color-rendering" => :keyword("auto optimizeSpeed optimizeQuality")
+    "color-interpolation" | "color-interpolation-filters" => :keyword("auto sRGB linearRGB")
+    "font-family" => :font_family
+    "font-size" => :font_size
+    "font-style" => :keyword("normal italic oblique")
+    "font-weight" => :font_weight
+    "letter-spacing" | "word-spacing" => :spacing
+    "text-anchor" => :keyword("start middle end")
     else => none
+  }
+}
+
+// Whether the value is valid and absolute.
+fn Syntax.allows(self, value: Str) -> Bool {
+  match self {
+    :keyword(choices) => choices.words().has(value)
+    :paint => is_paint(value)
+    :color => is_color(value)
+    :number => numbers.parse(value) is not none
+    :size => is_size(value)
+    :length => absolute_length(value) is not none
+    :dashes => value == "none"
+      or value.split(',').all(part => not part.is_blank() and part.words().all(is_size))
+    :miter_limit => numbers.parse(value) is some(limit) and limit >= 1.0
+    :marker => value == "none" or after_url(value) == ""
+    :paint_order => value == "normal" or is_paint_order(value.words().list())
+    :font_family => value.split(',').all(family => is_font_family(family.trim()))
+    :font_size => value is "small" | "medium" | "large" or is_size(value)
+    :font_weight => value is "normal" | "bold" or value.to_int() is some(1..=1000)
+    :spacing => value == "normal" or absolute_length(value) is not none
   }
 }
 
@@ -100,7 +136,7 @@ fn is_immovable(name: Str) -> Bool {
 
 // Whether this is one of the properties that are pushed to children, or a shorthand for some.
 pub fn sets_inherited(name: Str) -> Bool {
-  name is "font" | "all" or is_valid_inherited(name, "") is not none
+  name is "font" | "all" or syntax_of_inherited(name) is not none
 }
 
 // These are all properties that SVG says are inherited.
@@ -210,6 +246,8 @@ test "only valid, absolute values are inherited" {
   expect meaning("font-family", "'Font 3', Open Sans") == :inherited
   expect meaning("font-family", "Font 3") == :unsupported
   expect meaning("font-weight", "bolder") == :unsupported
+  expect meaning("stroke-linecap", each("butt", "round", "square")) == :inherited
+  expect meaning("stroke-linecap", each("", "but", "butt round")) == :unsupported
 }
 
 test "the colors that exporters write can all be moved" {
