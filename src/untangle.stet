@@ -25,7 +25,7 @@ pub fn untangle(input: [u8], is_deep: Bool = false, adds_names: Bool = false) ->
   original_ids = Set.of(ids.defined(document.root).keys())
   dangling_ids = ids.referenced(document.root).difference(original_ids)
 
-  (kept, origins) = rewrite(edit document, original_ids, is_deep) catch TooDeep(_) {
+  Account { kept, origins } = rewrite(edit document, original_ids, is_deep) catch TooDeep(_) {
     fail svg.InvalidDrawing {
       message: "groups and references are nested more than {dom.max_nesting} deep",
     }
@@ -65,11 +65,10 @@ fn make_ids_unique(edit document: Document) -> Set<Text> {
   ids.make_unique(edit document.root, Set.of(repeats.keys()))
 }
 
-fn rewrite(
-  edit document: Document,
-  original_ids: Set<Text>,
-  is_deep: Bool,
-) -> (List<Kept>, List<Origin>) {
+// What became of the groups and uses: why some were kept, and the names that the others left.
+data Account { kept: List<Kept>, origins: List<Origin> }
+
+fn rewrite(edit document: Document, original_ids: Set<Text>, is_deep: Bool) -> Account {
   // Only the root's contents change, and they still show all that they did.
   claim identical(document, Document {
     ..old document,
@@ -89,11 +88,14 @@ fn rewrite(
 
   match survey.survey(document, is_deep) {
     :may_change(Findings { sheet, library, mode }) => {
-      (children, entries, origins) = simplify(document.root, sheet, library, mode, original_ids)
+      Simplified { children, account } = simplify(document.root, sheet, library, mode, original_ids)
       document.root.children = children
-      (entries, origins)
+      account
     }
-    :kept_whole(hindrance) => (report.kept_inside(document.root, :whole_drawing(hindrance)), [])
+    :kept_whole(hindrance) => Account {
+      kept: report.kept_inside(document.root, :whole_drawing(hindrance)),
+      origins: [],
+    }
   }
 }
 
@@ -116,6 +118,9 @@ spec fn shows_the_same(
   }
 }
 
+// `children` are the root's new contents.
+data Simplified { children: List<Node>, account: Account }
+
 // What's still referenced has to be left alone, but which references remain depends on what's left
 // alone. So this hopes that every <use> is resolved, and starts again if it finds that one isn't.
 fn simplify(
@@ -124,8 +129,8 @@ fn simplify(
   library: Library,
   mode: Mode,
   original_ids: Set<Text>,
-) -> (List<Node>, List<Kept>, List<Origin>) {
-  claim if succeeds { shows_the_same(root, sheet, library, mode, result.0) }
+) -> Simplified {
+  claim if succeeds { shows_the_same(root, sheet, library, mode, result.children) }
 
   style = features.of(root, sheet).look.style
   var pinned = ids.referenced(root)
@@ -139,7 +144,13 @@ fn simplify(
     origins = names.origins_of(dissolved)
     attempt.children = emitter.emit_all(dissolved, style)
     needed = ids.needed(attempt, original_ids)
-    if pinned.has_all(needed) { return (attempt.children, emitter.kept, origins) }
+    if pinned.has_all(needed) {
+      return Simplified {
+        children: attempt.children,
+        account: Account { kept: emitter.kept, origins },
+      }
+    }
+
     pinned.add_all(needed)
   }
 }
