@@ -1,4 +1,4 @@
-// What the output has to show, in the terms that the proofs use. None of this runs.
+// What the output has to show, in the terms that the proofs use. The program calls none of this.
 part proofs/parts
 
 import ./geometry/matrix { Matrix }
@@ -78,6 +78,15 @@ pub spec fn is_written_as(part: Part, node: Node) -> Bool {
   }
 }
 
+// The shape with this transform folded in, by the program's own geometry. Only claims call this,
+// but it can't be a `spec fn`, which would have to prove that reading and writing any shape come to
+// an end.
+fn redrawn(element: Element, transform: Matrix) -> Element? {
+  var moved = element
+  (try (try shape.parse(element)).transformed(transform)).write(edit moved)
+  moved
+}
+
 // Whether nothing differs but the transform and the styles. All the contents are the same.
 pub spec fn is_restyled(before: Element, after: Element) -> Bool {
   identical(after, Element { ..before, attributes: after.attributes })
@@ -103,10 +112,4 @@ pub proof fn groups_stay_intact(part: Part, node: Node) {
   claim every name in ["opacity", "clip-path", "mask", "filter", "display", "id"] {
     not is_for_look(name)
   }
-}
-
-pub fn redrawn(element: Element, transform: Matrix) -> Element? {
-  var moved = element
-  (try (try shape.parse(element)).transformed(transform)).write(edit moved)
-  moved
 }
