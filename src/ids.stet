@@ -16,13 +16,12 @@ pub fn defined(root: Element) -> Map<Text, Int> {
 }
 
 // The ids that are surely referred to in this file, so that it's worth a warning if one is missing.
-pub fn referenced(root: Element) -> Set<Text> { references.of(root).local }
+pub fn referenced(root: Element) -> Set<Text> { references.local(root) }
 
 // The ids that anything may refer to. A file that a link names may be this one, and a word after a
 // # may be a reference in a form that isn't known.
 pub fn possibly_referenced(root: Element) -> Set<Text> {
-  found = references.of(root)
-  found.local.union(found.through_files).union(mentions.of(root))
+  references.in_any_file(root).union(mentions.of(root))
 }
 
 // The ids that an untangled drawing mustn't lose. It can only lose one of the `original` ids.
@@ -33,7 +32,8 @@ pub fn needed(root: Element, original: Set<Text>) -> Set<Text> {
 // The ids that a shape mustn't be given. These include the missing ones, since a reference that
 // leads nowhere would lead to the shape that took its id, and change the picture.
 pub fn taken(root: Element) -> Set<Text> {
-  Set.of(defined(root).keys()).union(possibly_referenced(root))
+  // `referenced` adds no id here, but the claim on `names.add` needs it and can't know that.
+  Set.of(defined(root).keys()).union(referenced(root)).union(possibly_referenced(root))
 }
 
 // The ids that mustn't be repeated. Only this question has to read selectors, since a drawing that
