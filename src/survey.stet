@@ -31,31 +31,46 @@ pub fn survey(document: Document, is_deep: Bool = false) -> Survey {
     return :kept_whole(:unsupported_root(feature))
   }
 
-  // Building the library refuses references that are nested too deep. So a far drawing, which is
-  // kept whole anyway, goes without one unless its root's box has to be judged first.
   effects = box_effects(root, sheet)
-  is_too_far = is_far_from_origin(root) and moves_anything(root, sheet)
-  if is_too_far and effects.is_empty() { return :kept_whole(:far_from_origin) }
+  if not effects.is_empty() { return survey_with_box(root, effects, sheet, is_deep) }
+
+  // This comes before the library, which would refuse references that are nested too deep.
+  if could_be_rounded(root, sheet) { return :kept_whole(:far_from_origin) }
 
   library = Library(root, sheet)
-  if effects.is_empty() and not is_deep {
-    return :may_change(Findings { sheet, library, mode: :shallow })
-  }
+  mode: Mode = if is_deep { :deep(Boxes(library, sheet)) } else { :shallow }
+  :may_change(Findings { sheet, library, mode })
+}
 
+// The rest of the survey, for a root whose effects are judged as they would be on a group. That
+// takes the library and the boxes in either mode, and outranks being far from the origin.
+fn survey_with_box(
+  root: Element,
+  effects: [Effect],
+  take sheet: Stylesheet,
+  is_deep: Bool,
+) -> Survey {
+  from root
+
+  library = Library(root, sheet)
   boxes = Boxes(library, sheet)
-  if not effects.is_empty()
-      and boxes.is_sized_by_box(root, library, sheet)
+  if boxes.is_sized_by_box(root, library, sheet)
       and boxes.hazard_in(root, library, sheet) is some(hazard) {
     return :kept_whole(:root_box(effects, hazard))
   }
 
-  if is_too_far { return :kept_whole(:far_from_origin) }
+  if could_be_rounded(root, sheet) { return :kept_whole(:far_from_origin) }
   :may_change(Findings { sheet, library, mode: if is_deep { :deep(boxes) } else { :shallow } })
 }
 
 // The root's effects that may be sized by its bounding box.
 fn box_effects(root: Element, sheet: Stylesheet) -> List<Effect> {
   features.effects_of(root, sheet).filter(each => each is :clipping | :mask | :filter)
+}
+
+// Whether folding could give numbers so large that a viewer would round shapes out of place.
+fn could_be_rounded(root: Element, sheet: Stylesheet) -> Bool {
+  is_far_from_origin(root) and moves_anything(root, sheet)
 }
 
 // Viewers read coordinates as 32-bit floats, which grow coarse this many sides from the origin.
