@@ -17,8 +17,6 @@
    never one that the output already has or refers to, even by a reference that leads nowhere.
 
 ## Other rules
-A drawing is taken to stand alone, so a web page's CSS or links into it aren't allowed for.
-
 ### Groups and shapes
 - A dissolved group's or resolved `<use>`'s id, class, `data-` attributes and editor's notes go
   with it, so layers are dissolved too. Shapes keep their ids, and copies have none of their own.
@@ -51,11 +49,11 @@ A drawing is taken to stand alone, so a web page's CSS or links into it aren't a
 - A `<use>` is kept if its width or height isn't above zero, or if it gives a symbol any size but
   100%. It's also kept if it sets `xml:space`, `xml:lang` or a namespace, unless it's empty and only
   declares XLink. That declaration and its XLink attributes then go with the link.
-- With `--deep`, a `<use>` with an effect that can't be resolved is reported with what stopped it.
-  The bounding box comes first.
-- A `<use>` with an effect is opened as the standards say, even where librsvg 2.54 misdraws it. That
-  leaves the target's own transform out of a use's bounding box, and doesn't move the effect by `x`
-  and `y` if the target is a symbol. It draws the output rightly, so there its picture changes.
+- With `--deep`, a `<use>` with an effect is opened as the standards say. librsvg 2.54 departs from
+  them: it leaves the target's own transform out of a use's bounding box, and doesn't move the
+  effect by `x` and `y` if the target is a symbol.
+- If such a `<use>` can't be resolved, the report says what stopped it, and its bounding box comes
+  first.
 
 ### Definitions
 - A definition is a symbol, gradient, pattern, marker, clip path, mask or filter, or any child of a

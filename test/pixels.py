@@ -2,7 +2,7 @@
 """Untangles many drawings, and checks that librsvg paints each the same before and after.
 
 Its argument, if any, is the number of random drawings. With --deep, about one in a thousand beyond
-the usual 500 has a <use> that librsvg 2.54 misdraws, as NOTES.md says.
+the usual 500 has a <use> that librsvg 2.54 misdraws, as README.md says.
 """
 import ctypes
 import itertools
